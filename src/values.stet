@@ -1,0 +1,101 @@
+// The teaching language's values and operators. No value can grow, so one step of fuel only buys a
+// bounded amount of time and memory.
+
+// A function that returns no value gives `nothing`.
+pub type Value = number(Int) | truth(Bool) | text(Frozen<Text>) | nothing
+
+// A mistake that only shows when the program runs.
+pub data Fault { message: Text }
+
+pub table Level | tightness: Int {
+  either        | 1
+  both          | 2
+  comparison    | 3
+  sum           | 4
+  product       | 5
+}
+
+// A symbol comes before any that it starts with, so that `<=` isn't read as `<`.
+pub table Operator | symbol: Str | level: Level {
+  equal            | "=="        | :comparison
+  unequal          | "!="        | :comparison
+  at_most          | "<="        | :comparison
+  at_least         | ">="        | :comparison
+  less             | "<"         | :comparison
+  greater          | ">"         | :comparison
+  plus             | "+"         | :sum
+  minus            | "-"         | :sum
+  times            | "*"         | :product
+  divide           | "/"         | :product
+  remainder        | "%"         | :product
+}
+
+pub fn Value.printed(self) -> Text {
+  match self {
+    :number(number) => "{number}"
+    :truth(truth) => "{truth}"
+    :text(text) => text.value
+    :nothing => "nothing"
+  }
+}
+
+fn Value.kind(self) -> Str {
+  match self {
+    :number(_) => "a number"
+    :truth(_) => "true or false"
+    :text(_) => "text"
+    :nothing => "nothing"
+  }
+}
+
+pub fn Value.as_truth(self) -> Bool {
+  :truth(truth) = self else fail Fault { message: "expected true or false, but got {@kind()}" }
+  truth
+}
+
+fn Value.as_number(self) -> Int {
+  :number(number) = self else fail Fault { message: "expected a number, but got {@kind()}" }
+  number
+}
+
+pub fn Value.negated(self) -> Value { number_result(0.checked_sub(@as_number())) }
+
+pub fn Operator.apply(self, left: Value, right: Value) -> Value {
+  match self {
+    :equal => :truth(are_equal(left, right))
+    :unequal => :truth(not are_equal(left, right))
+    :at_most => :truth(left.as_number() <= right.as_number())
+    :at_least => :truth(left.as_number() >= right.as_number())
+    :less => :truth(left.as_number() < right.as_number())
+    :greater => :truth(left.as_number() > right.as_number())
+    :plus => number_result(left.as_number().checked_add(right.as_number()))
+    :minus => number_result(left.as_number().checked_sub(right.as_number()))
+    :times => number_result(left.as_number().checked_mul(right.as_number()))
+    :divide => quotient(left.as_number(), divisor(right))
+    :remainder => :number(left.as_number().floor_mod(divisor(right)))
+  }
+}
+
+fn are_equal(left: Value, right: Value) -> Bool {
+  match (left, right) {
+    (:number(a), :number(b)) => a == b
+    (:truth(a), :truth(b)) => a == b
+    (:text(a), :text(b)) => a == b
+    else => fail Fault { message: "can't compare {left.kind()} with {right.kind()}" }
+  }
+}
+
+fn divisor(value: Value) -> Int {
+  number = value.as_number()
+  if number == 0 { fail Fault { message: "division by zero" } }
+  number
+}
+
+// Dividing by -1 is the one case that can overflow.
+fn quotient(left: Int, right: Int) -> Value {
+  if right == -1 { Value.number(left).negated() } else { :number(left.floor_div(right)) }
+}
+
+fn number_result(number: Int?) -> Value {
+  :number(number else fail Fault { message: "the result is too large for a 64-bit number" })
+}
