@@ -1,0 +1,104 @@
+// Runs the student's own computations, a line at a time. A Workspace holds all that student code
+// can read or change. The fuel and the counters aren't in it, and no operation can name them.
+import ./values { Operator, Value }
+
+// A line's code is a list of these, for a stack machine. It can only skip forward.
+pub type Op =
+  | push(Value)
+  | load(slot: Size)
+  | store(slot: Size)
+  | discard
+  | negate
+  | invert
+  | apply(Operator)
+  | skip_if(when: Bool, count: Size)  // Keeps the top value if it skips, and else drops it.
+  | require_truth
+  | call(function: Size)
+  | print(count: Size)
+  | test
+  | set_result
+
+// Why a line's code handed control back.
+pub type Outcome =
+  | done
+  | condition_false
+  | printed(Text)         // The line is done, and this is its output.
+  | call(function: Size)  // The line goes on once the call has returned.
+
+// The variables of one call start at `base` in the stack.
+type Frame { base: Size, resume_at: Size }
+
+pub type Workspace {
+  stack: List<Value> = [],
+  callers: List<Frame> = [],
+  base: Size = 0,
+  resume_at: Size = 0,
+  return_value: Value = :nothing,
+}
+
+pub fn Workspace.new() -> Workspace { Workspace {} }
+
+// Begins a call. Its arguments are on top of the stack, and become its first variables.
+pub fn Workspace.enter(edit self, parameter_count: Size, variable_count: Size) {
+  @callers.push(Frame { base: @base, resume_at: @resume_at })
+  @base = @stack.size - parameter_count
+  @resume_at = 0
+  @stack.grow_to(@base + variable_count, :nothing)
+}
+
+// Ends a call, and hands its result to the line that made it.
+pub fn Workspace.leave(edit self) {
+  caller = @callers.pop() else panic("only a call that was entered is left")
+  @stack.truncate(@base)
+  @stack.push(replace(edit @return_value, :nothing))
+  @base = caller.base
+  @resume_at = caller.resume_at
+}
+
+// Runs a line's code from its start, or from just after the call that it was waiting for.
+pub fn Workspace.run(edit self, code: [Op]) -> Outcome {
+  claim terminates
+
+  var at: Int = replace(edit @resume_at, 0)
+  while at < code.size {
+    op = code[at]
+    at += 1
+    match op {
+      :push(value) => @stack.push(value)
+      :load(slot) => @stack.push(@stack[@base + slot])
+      :store(slot) => {
+        value = @pop()
+        @stack[@base + slot] = value
+      }
+      :discard => _ = @pop()
+      :negate => @stack.push(@pop().negated())
+      :invert => @stack.push(:truth(not @pop().as_truth()))
+      :apply(operator) => {
+        right = @pop()
+        left = @pop()
+        @stack.push(operator.apply(left, right))
+      }
+      :skip_if(when, count) => if @pop().as_truth() == when {
+        @stack.push(:truth(when))
+        at += count
+      }
+      :require_truth => @stack.push(:truth(@pop().as_truth()))
+      :call(function) => {
+        @resume_at = at
+        return :call(function)
+      }
+      :print(count) => {
+        items = @stack.split_off(@stack.size - count)
+        return :printed(items.map(item => item.printed()).join(" "))
+      }
+      :test => return if @pop().as_truth() { :done } else { :condition_false }
+      :set_result => @return_value = @pop()
+    }
+  }
+
+  :done
+}
+
+fn Workspace.pop(edit self) -> Value {
+  @stack.pop() else panic("a line's code pushes each value before it's used")
+}
