@@ -1,0 +1,169 @@
+// Reads an expression, and compiles it to a workspace's operations.
+import scan { Scanner }
+import ./values { Level, Operator }
+import ./workspace { Op }
+
+const digits = ascii_set("0123456789")
+
+pub const name_chars = ascii_set_where(c => c is 'a'..='z' | 'A'..='Z' | '0'..='9' | '_')
+
+const keywords: List<Text> = [
+  "and", "break", "continue", "else", "false", "fn", "if", "let", "not", "or", "print", "return",
+  "true", "while",
+]
+
+pub data Signature { index: Size, parameter_count: Size }
+
+// All that a line may name. A variable's slot is its place in the order of declaration.
+pub data Names { functions: Map<Text, Signature> = Map(), slots: Map<Text, Size> = Map() }
+
+// Returns where the next token starts.
+pub fn token_start(edit input: Scanner) -> Size {
+  _ = input.skip_to_token()
+  input.offset()
+}
+
+// Reads the name of a variable or a function. The rewriter's names start with `$`, which is in no
+// name that this accepts.
+pub fn read_name(edit input: Scanner, expected: Str = "a name") -> Text {
+  start = token_start(edit input)
+  if input.peek_byte() == '$' { fail input.error("`$` is only for what the rewriter adds") }
+  name = input.eat_word(name_chars)
+  if name.is_empty() or name[0].is_digit() { fail input.error_at(start, "expected {expected}") }
+  if keywords.has(name) {
+    fail input.error_at(start, "expected {expected}, but `{name}` is a keyword")
+  }
+
+  name
+}
+
+// Reads the items of a list whose `(` has been read, and its `)`. Returns how many there were.
+pub fn read_list<E>(edit input: Scanner, read_item: fn(edit Scanner) fails E) -> Size {
+  if input.eat_token(")") { return 0 }
+  var count = 0
+  loop {
+    read_item(edit input)
+    count += 1
+    if input.eat_token(")") { return count }
+    if not input.eat_token(",") { fail input.error("expected `,` or `)`") }
+  }
+}
+
+pub fn Names.slot(self, name: Str, input: Scanner, start: Size) -> Size {
+  @slots.get(name) else fail input.error_at(start, "there's no variable `{name}` here")
+}
+
+pub fn compile(edit input: Scanner, names: Names, edit code: List<Op>) {
+  compile_tighter_than(0, edit input, names, edit code)
+}
+
+// Compiles as much as is joined by operators that bind tighter than `floor`.
+fn compile_tighter_than(floor: Int, edit input: Scanner, names: Names, edit code: List<Op>) {
+  compile_operand(edit input, names, edit code)
+  var has_compared = false
+  loop {
+    start = token_start(edit input)
+    if Level.either.tightness > floor and input.eat_keyword("or", name_chars) {
+      compile_unless(true, :either, edit input, names, edit code)
+    } else if Level.both.tightness > floor and input.eat_keyword("and", name_chars) {
+      compile_unless(false, :both, edit input, names, edit code)
+    } else {
+      operator = eat_operator(floor, edit input) else return
+      if operator.level == :comparison {
+        if has_compared {
+          fail input.error_at(start, "join two comparisons with `and`")
+        }
+
+        has_compared = true
+      }
+
+      compile_tighter_than(operator.level.tightness, edit input, names, edit code)
+      code.push(:apply(operator))
+    }
+  }
+}
+
+fn eat_operator(floor: Int, edit input: Scanner) -> Operator? {
+  for operator in Operator.all {
+    if operator.level.tightness > floor and input.eat_token(operator.symbol) { return operator }
+  }
+
+  none
+}
+
+// Compiles the right side of an `and` or an `or`, which is skipped if the left side is `decisive`.
+fn compile_unless(
+  decisive: Bool,
+  level: Level,
+  edit input: Scanner,
+  names: Names,
+  edit code: List<Op>,
+) {
+  skip_at = code.size
+  code.push(:skip_if(decisive, 0))
+  compile_tighter_than(level.tightness, edit input, names, edit code)
+  code.push(:require_truth)
+  code[skip_at] = :skip_if(decisive, code.size - skip_at - 1)
+}
+
+fn compile_operand(edit input: Scanner, names: Names, edit code: List<Op>) {
+  max_depth 500
+
+  start = token_start(edit input)
+  if input.eat("(") {
+    compile(edit input, names, edit code)
+    if not input.eat_token(")") { fail input.error("expected `)`") }
+  } else if input.eat("-") {
+    compile_operand(edit input, names, edit code)
+    code.push(:negate)
+  } else if input.eat_keyword("not", name_chars) {
+    compile_tighter_than(Level.both.tightness, edit input, names, edit code)
+    code.push(:invert)
+  } else if eat_literal(edit input) is some(value) {
+    code.push(:push(value))
+  } else {
+    name = read_name(edit input, expected: "a value")
+    if input.eat_token("(") {
+      compile_call(name, start, edit input, names, edit code)
+    } else {
+      code.push(:load(names.slot(name, input, start)))
+    }
+  }
+}
+
+fn eat_literal(edit input: Scanner) -> values.Value? {
+  start = input.offset()
+  if input.eat_keyword("true", name_chars) { return :truth(true) }
+  if input.eat_keyword("false", name_chars) { return :truth(false) }
+  if input.eat("\"") {
+    text: Text = input.eat_until('"')
+    if not input.eat("\"") { fail input.error_at(start, "this text has no closing quote") }
+    return :text(Frozen.of(text))
+  }
+
+  if not digits.has(try input.peek_byte()) { return none }
+  word = input.eat_while(name_chars)
+  if not word.bytes.all(byte => digits.has(byte)) {
+    fail input.error_at(start, "a number has only digits")
+  }
+
+  :number(word.to_int() else fail input.error_at(start, "this is too large for a 64-bit number"))
+}
+
+// Compiles a call whose name, at `start`, and `(` have been read.
+pub fn compile_call(
+  name: Str,
+  start: Size,
+  edit input: Scanner,
+  names: Names,
+  edit code: List<Op>,
+) {
+  callee = names.functions.get(name) else fail input.error_at(start, "there's no function `{name}`")
+  count = read_list(edit input, (edit rest) => compile(edit rest, names, edit code))
+  if count != callee.parameter_count {
+    expected = callee.parameter_count.with_noun("argument")
+    fail input.error_at(start, "`{name}` takes {expected}, but gets {count}")
+  }
+
+  code.push(:call(callee.index))
+}
