@@ -1,0 +1,47 @@
+// A student's program, as a flow graph with a node for each line that does something.
+import ./flow { Graph }
+import ./workspace { Op }
+
+// Lines are counted from 0 here.
+pub data Node {
+  line: Size,
+  rank: Size,  // Its line, or for a loop or a function, the line of its `}`.
+  code: List<Op>,
+  next: Size,  // The edge that it leaves by, unless it has a condition that's false.
+  otherwise: Size?,
+}
+
+// Where a line can be added to the source so that it runs just when one edge is taken.
+pub type Site =
+  | after(line: Size)     // At the top of the block that this line opens.
+  | new_else(line: Size)  // In an `else` that's added to the `if` that this line closes.
+
+// `heat` guesses how often the edge is taken, as a power of two.
+pub data Opening { site: Site, heat: Int }
+
+// A function's root node is its `fn` line.
+pub data Function { root: Size, parameter_count: Size, variable_count: Size }
+
+// Only an edge that enters a block has an opening.
+pub data Program {
+  graph: Graph,
+  nodes: List<Node>,
+  openings: List<Opening?>,
+  functions: List<Function>,
+  main: Size,
+}
+  where nodes.size == graph.is_root.size,
+    openings.size == graph.edges.size,
+    main < functions.size,
+    every function in functions { function.root < nodes.size and graph.is_root[function.root] },
+    every index, node in nodes { has_own_exits(graph, index, node) }
+
+fn has_own_exits(graph: Graph, index: Size, node: Node) -> Bool {
+  if not starts_at(graph, node.next, index) { return false }
+  otherwise = node.otherwise else return true
+  otherwise != node.next and starts_at(graph, otherwise, index) and not graph.is_root[index]
+}
+
+fn starts_at(graph: Graph, edge: Size, node: Size) -> Bool {
+  edge < graph.edges.size and graph.edges[edge].from == node
+}
