@@ -1,0 +1,67 @@
+// In these programs, `;` stands for a line break.
+fn parsed(source: Str) -> Program {
+  text = source.replace(";", "\n")
+  parse(text.lines())
+}
+
+fn complaint(source: Str) -> Text {
+  _ = parsed(source) catch mistake {
+    position = mistake.position else return mistake.message
+    return "{position.line}:{position.column}: {mistake.message}"
+  }
+
+  "none"
+}
+
+fn complaint_in_main(body: Str) -> Text { complaint("fn main() \{;{body};}") }
+
+test "only the lines that do something are nodes" {
+  found = parsed(`# A comment;fn main() {;;  if true { # Another;f();} else {;};};fn f() {;}`)
+  expect found.nodes.map(node => node.line) == [1, 3, 4, 8]
+  expect found.main == 0 and found.functions.map(function => function.root) == [0, 3]
+}
+
+test "a variable lasts until its block closes" {
+  found = parsed(`fn f(a) {;if a {;let b = a;} else {;let b = a;};let c = a;};fn main() {;}`)
+  expect found.functions.map(function => function.variable_count) == [2, 0]
+  expect complaint_in_main(`if true {;let a = true;} else if a {;}`)
+    == "4:11: there's no variable `a` here"
+  expect complaint(`fn f(a) {;};fn main() {;a = 1;}`) == "4:1: there's no variable `a` here"
+  expect complaint_in_main("let a = a") == "2:9: there's no variable `a` here"
+  expect complaint_in_main("let a = 1;let a = 2") == "3:5: there's already a variable `a`"
+  expect complaint(`fn f(a, a) {;}`) == "1:9: there's already a variable `a`"
+}
+
+test "a mistake in a function's declaration" {
+  expect complaint("") == "there's no `fn main()` to start at"
+  expect complaint(`fn main(a) {;}`) == "1:4: `main` can't have parameters"
+  expect complaint(`fn f() {;};fn f() {;}`) == "3:4: there's already a function `f`"
+  expect complaint(`fn print() {;}`) == "1:4: expected a name, but `print` is a keyword"
+  expect complaint(each("print(1)", "}"))
+    == "1:1: expected `fn`, since all code goes inside a function"
+}
+
+test "a mistake in how blocks nest" {
+  expect complaint(`fn main() {;while true {`) == "2:12: this block is never closed by a `}`"
+  expect complaint_in_main(`fn f() {`) == "2:1: the function above this one is missing a `}`"
+  expect complaint_in_main(each("break", "continue")) == "2:1: this isn't inside a loop"
+  expect complaint_in_main(`while true {;} else {`) == "3:3: this `else` has no `if`"
+  expect complaint_in_main(`if true {;} else {;} else {`) == "4:3: this `else` has no `if`"
+  expect complaint_in_main(`if true {;};else {`)
+    == "4:1: `else` goes on the same line as the `}` before it"
+}
+
+test "a mistake in a statement" {
+  expect complaint_in_main("if true") == "2:8: expected `\{`"
+  expect complaint_in_main(`if 1 = 1 {`) == "2:6: to compare two values, write `==`"
+  expect complaint_in_main("1 + 1") == "2:1: expected a statement"
+  expect complaint_in_main(`if true { return }`)
+    == "2:11: expected the end of the line, since each statement has a line to itself"
+  expect complaint_in_main("print({"(".repeat(600)}")
+    == "2:507: this expression is nested too deeply"
+}
+
+test "a student can't name a counter or the fuel" {
+  line = each("$count[0] += 1", "$fuel()", "let $fuel = 9", "print($count[0])", "fn $fuel() \{")
+  expect complaint_in_main(line).ends_with("`$` is only for what the rewriter adds")
+}
