@@ -1,0 +1,58 @@
+import ./parser
+
+data Seen { ending: Ending, spent: Size, counts: List<Int>, output: Text = "" }
+
+// Here `;` stands for a line break.
+fn run_source(source: Str, budget: Size) -> Seen {
+  text = source.replace(";", "\n")
+  var output = ""
+  ran = run(rewriter.rewrite(parser.parse(text.lines())), budget, line => output.add("{line}\n"))
+  Seen { ending: ran.ending, spent: ran.spent, counts: ran.counts, output }
+}
+
+const fibonacci = `fn fib(n) {;if n < 2 {;return n;};return fib(n - 1) + fib(n - 2);};fn main() {;print("fib", fib(10));}`
+
+test "a budget that's just enough lets a run finish, and one step less doesn't" {
+  expect run_source(fibonacci, 178)
+    == Seen { ending: :finished, spent: 178, counts: [177, 177, 89, 88, 1, 1], output: "fib 55\n" }
+  expect run_source(fibonacci, 177).ending == :out_of_fuel(0)
+}
+
+test "with no fuel, nothing runs" {
+  expect run_source(`fn main() {;print(1);}`, 0)
+    == Seen { ending: :out_of_fuel(0), spent: 0, counts: [0, 0] }
+}
+
+test "an endless loop is stopped, and keeps its output and its counts" {
+  expect run_source(`fn main() {;while true {;print(1);};print(2);}`, 3)
+    == Seen { ending: :out_of_fuel(1), spent: 3, counts: [1, 3, 2, 0], output: "1\n1\n" }
+}
+
+test "endless recursion is stopped, however deep it gets" {
+  expect run_source(`fn ping() {;pong();};fn pong() {;ping();};fn main() {;ping();}`, 100_001)
+    == Seen {
+      ending: :out_of_fuel(0),
+      spent: 100_001,
+      counts: [50_000, 50_000, 50_000, 50_000, 1, 1],
+    }
+}
+
+test "calls that double at each level are stopped, though they have no cycle" {
+  var source = `fn main() {;f0();};fn f60() {;}`
+  for level in 0..60 {
+    source += ";fn f{level}() \{;f{level + 1}();f{level + 1}();}"
+  }
+
+  expect run_source(source, 1000).ending is :out_of_fuel(_)
+}
+
+test "a fault stops the run, and the lines after it aren't counted" {
+  expect run_source(`fn f() {;return 1 / 0;};fn main() {;f();print(1);}`, 9)
+    == Seen { ending: :fault(1, "division by zero"), spent: 2, counts: [1, 1, 1, 1, 0] }
+}
+
+test "variables that are named like the rewriter's are only variables" {
+  source = `fn main() {;let fuel = 0;let count = 0;while true {;fuel = 99;count = -1;};}`
+  expect run_source(source, 5)
+    == Seen { ending: :out_of_fuel(3), spent: 5, counts: [1, 1, 1, 5, 4, 4] }
+}
