@@ -32,6 +32,8 @@ pub fn Builder.new() -> Builder { Builder {} }
 
 pub fn Builder.finish(take self, main: Size) -> Program {
   Builder { nodes, is_root, edges, openings, functions, .. } = take self
+
+  // allow(slow-guard): the graph's shape is checked once for each program, in one pass.
   Program { graph: Graph { is_root, edges }, nodes, openings, functions, main }
 }
 
