@@ -1,3 +1,4 @@
+import ./model { Sample }
 import ./parser
 
 data Seen { ending: Ending, spent: Size, counts: List<Int>, output: Text = "" }
@@ -55,4 +56,36 @@ test "variables that are named like the rewriter's are only variables" {
   source = `fn main() {;let fuel = 0;let count = 0;while true {;fuel = 99;count = -1;};}`
   expect run_source(source, 5)
     == Seen { ending: :out_of_fuel(3), spent: 5, counts: [1, 1, 1, 5, 4, 4] }
+}
+
+// Compares all that a student sees of a made-up program's run with the model's.
+fn compare_with_model(seed: u64, budget: Size) -> Ending {
+  sample = Sample.new(seed)
+  expected = sample.run(budget)
+  rewritten = rewriter.rewrite(parser.parse(sample.lines.map(line => line[..])))
+  var output = List<Text>()
+  ran = run(rewritten, budget, line => output.push(line))
+  var counts = List.filled(sample.lines.size, 0)
+  for index, node in rewritten.program.nodes { counts[node.line] = ran.counts[index] }
+  stop: model.Stop? = match ran.ending {
+    :finished => none
+    :out_of_fuel(line) => :no_fuel(line)
+    :fault(line, _) => :error(line)
+  }
+
+  expect stop == expected.stop and ran.spent == expected.spent
+  expect output == expected.output
+  expect counts == expected.counts
+  ran.ending
+}
+
+test "a run matches a model that counts every line directly" (seed: u64, budget: u8) {
+  _ = compare_with_model(seed, budget)
+}
+
+test "the made-up programs end in every way" {
+  endings = List.filled_by(1000, seed => compare_with_model(u64(seed), 200))
+  expect endings.count(ending => ending is :finished) > 300
+  expect endings.count(ending => ending is :out_of_fuel(_)) > 100
+  expect endings.count(ending => ending is :fault(_, _)) > 10
 }
