@@ -1,0 +1,38 @@
+#!/bin/sh
+# Runs programs of 200,000 lines or more, each large in a different way, through $PROGRAM.
+set -eu
+
+# Runs the program that an awk script writes, and checks the report's last line.
+expect_steps() {
+  awk -v n=100000 "BEGIN { $2 }" > in
+  "$PROGRAM" in > out
+  if [ "$(tail -n 1 out)" != "Finished, using $1 of 1,000,000 steps." ]; then
+    echo "expected $1 steps from $2, but got '$(tail -n 1 out)'"
+    exit 1
+  fi
+}
+
+# A chain of functions
+expect_steps 100,002 '
+  for (i = 0; i < n; i++) print "fn f" i "() {\nf" (i + 1) "()\n}"
+  print "fn f" n "() {\n}\nfn main() {\nf0()\n}"'
+
+# Loops inside loops, each with a variable
+expect_steps 100,001 '
+  print "fn main() {"
+  for (i = 0; i < n; i++) print "let v" i " = true\nwhile v" i " {"
+  for (i = 0; i < n; i++) print "break\n}"
+  print "}"'
+
+# An `if` inside each `if`
+expect_steps 1 '
+  print "fn main() {"
+  for (i = 0; i < n; i++) print "if true {"
+  for (i = 0; i < n; i++) print "} else {\n}"
+  print "}"'
+
+# One long `else if` chain
+expect_steps 1 '
+  print "fn main() {\nif false {"
+  for (i = 0; i < n; i++) print "print(1)\n} else if false {"
+  print "}\n}"'
