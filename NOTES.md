@@ -4,6 +4,7 @@
 - **What are "most branches"?** I read them as the edges of a function's flow graph, and at least half of those never get a counter. A function with n conditions gets n + 1 counters, which is all that a spanning tree leaves out. So if a branch means only one way out of an `if` or a `while`, about half have a counter.
 - **Does a call that can't be recursive cost fuel?** I chose yes. Sixty functions that each call the next one twice have no cycle, and would still run for centuries.
 - **What is listed for a run that doesn't finish?** The spec promises nothing. I chose exact counts up to the stop, since that's when a student needs them most.
+- **Should memory have a limit of its own?** The spec gives none, so only fuel stops recursion. Each unfinished call holds about 24 bytes, and 16 more for each variable. Endless recursion on the default budget takes about 180 MB with ten variables, and 1.6 GB with a hundred. A smaller `--fuel` lowers that in proportion.
 
 ## Rules that must always hold
 1. My program always stops. Every loop and every recursive cycle passes through a fuel check, and no run spends more than its budget.
@@ -12,3 +13,16 @@
 4. Nothing that I write can read or change the added counters, or the fuel.
 5. Apart from being stopped, the rewritten program does just what mine does, and it's the program that I'm shown.
 6. Most branches have no counter.
+
+## Other rules
+- A line's count is how often it started. A `fn` line counts calls, and an `if`, `else if` or `while` line counts tests of its condition. `}` and `} else {` have no count.
+- The call of `main` costs a step. A call that finds no fuel isn't counted, and the stop is reported at that function's `fn` line.
+- A variable lasts until its block closes, and can't reuse the name of one that's in scope. There are no global variables.
+- Names are ASCII letters, digits and `_`. A `$` outside a text or a comment is a mistake.
+- An unknown name or a wrong number of arguments is reported before anything runs. Only one such mistake is reported, on standard error.
+- `/` rounds down and `%` has the divisor's sign, as in Python. `and` and `or` skip their right side if the left decides. Comparisons don't chain.
+- Overflow, division by zero, a condition that isn't true or false, and a comparison of different kinds of value each end the run with an error.
+- Text has no escapes, and can only be stored, printed and tested for equality. `print` puts spaces between its values.
+- A function that returns no value gives `nothing`, which can be stored and printed, but not computed with.
+- An expression can nest 500 levels deep, so that reading it can't overflow the stack. Blocks can nest to any depth.
+- The student's text and output are indented in the report, and control characters other than tabs are shown as U+FFFD.
