@@ -24,5 +24,5 @@
 - Overflow, division by zero, a condition that isn't true or false, and a comparison of different kinds of value each end the run with an error.
 - Text has no escapes, and can only be stored, printed and tested for equality. `print` puts spaces between its values.
 - A function that returns no value gives `nothing`, which can be stored and printed, but not computed with.
-- An expression can nest 500 levels deep, so that reading it can't overflow the stack. Blocks can nest to any depth.
+- An expression can nest 500 levels deep, counting parentheses, calls and operators that wait for their right side, so that reading it can't overflow the stack. Blocks can nest to any depth.
 - The student's text and output are indented in the report, and control characters other than tabs are shown as U+FFFD.

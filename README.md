@@ -58,7 +58,8 @@ A program is a list of functions, and starts at `fn main()`. Each statement has 
 ## What's proved, and what isn't
 The proofs are about a program's flow graph, whatever its shape, and the machine that runs it:
 - Every call, and every cycle inside a function, passes through a fuel check (src/rewriter.stet).
-- Every run ends, as long as its output is being read. It spends no more than its budget, and no line runs more times than the budget. It's out of fuel only when the whole budget is spent (src/machine.stet).
+- Reading, rewriting and running a program always end, apart from waiting for input or output (src/main.stet).
+- A run spends no more than its budget, and no line runs more times than the budget. It's out of fuel only when the whole budget is spent (src/machine.stet).
 - The counts that are worked out equal those from counting each line as it starts, whether the run finishes or is stopped (src/machine.stet, src/meter.stet and src/recovery.stet).
 - No edge of the tree has a counter, and whatever the student's code does, each counter holds just how often its edge was taken (src/rewriter.stet and src/meter.stet).
 

@@ -39,9 +39,13 @@ pub fn read_name(edit input: Scanner, expected: Str = "a name") -> Text {
 
 // Reads the items of a list whose `(` has been read, and its `)`. Returns how many there were.
 pub fn read_list<E>(edit input: Scanner, read_item: fn(edit Scanner) fails E) -> Size {
+  claim if succeeds { input.remaining() <= (old input).remaining() }
+
   if input.eat_token(")") { return 0 }
   var count = 0
   loop {
+    decreases input.remaining()
+
     read_item(edit input)
     count += 1
     if input.eat_token(")") { return count }
@@ -54,14 +58,21 @@ pub fn Names.slot(self, name: Str, input: Scanner, start: Size) -> Size {
 }
 
 pub fn compile(edit input: Scanner, names: Names, edit code: List<Op>) {
+  claim if succeeds { input.remaining() <= (old input).remaining() }
+
   compile_tighter_than(0, edit input, names, edit code)
 }
 
 // Compiles as much as is joined by operators that bind tighter than `floor`.
 fn compile_tighter_than(floor: Int, edit input: Scanner, names: Names, edit code: List<Op>) {
+  max_depth 500
+  claim if succeeds { input.remaining() <= (old input).remaining() }
+
   compile_operand(edit input, names, edit code)
   var has_compared = false
   loop {
+    decreases input.remaining()
+
     start = token_start(edit input)
     if Level.either.tightness > floor and input.eat_keyword("or", name_chars) {
       compile_unless(true, :either, edit input, names, edit code)
@@ -99,6 +110,8 @@ fn compile_unless(
   names: Names,
   edit code: List<Op>,
 ) {
+  claim if succeeds { input.remaining() <= (old input).remaining() }
+
   skip_at = code.size
   code.push(:skip_if(decisive, 0))
   compile_tighter_than(level.tightness, edit input, names, edit code)
@@ -107,14 +120,14 @@ fn compile_unless(
 }
 
 fn compile_operand(edit input: Scanner, names: Names, edit code: List<Op>) {
-  max_depth 500
+  claim if succeeds { input.remaining() <= (old input).remaining() }
 
   start = token_start(edit input)
   if input.eat("(") {
     compile(edit input, names, edit code)
     if not input.eat_token(")") { fail input.error("expected `)`") }
   } else if input.eat("-") {
-    compile_operand(edit input, names, edit code)
+    compile_tighter_than(Level.product.tightness, edit input, names, edit code)
     code.push(:negate)
   } else if input.eat_keyword("not", name_chars) {
     compile_tighter_than(Level.both.tightness, edit input, names, edit code)
@@ -158,6 +171,8 @@ pub fn compile_call(
   names: Names,
   edit code: List<Op>,
 ) {
+  claim if succeeds { input.remaining() <= (old input).remaining() }
+
   callee = names.functions.get(name) else fail input.error_at(start, "there's no function `{name}`")
   count = read_list(edit input, (edit rest) => compile(edit rest, names, edit code))
   if count != callee.parameter_count {

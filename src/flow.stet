@@ -52,6 +52,8 @@ pub fn spanning_forest(graph: Graph, weights: [Int]) -> List<Link> {
       is_joined[graph.edges[link.edge].from] and is_joined[graph.edges[link.edge].to]
     }
 
+    decreases (is_joined.count(joined => not joined), frontier.size)
+
     edge = graph.edges[index]
     if is_joined[edge.from] == is_joined[edge.to] { continue }
     node = if is_joined[edge.from] { edge.to } else { edge.from }

@@ -11,7 +11,6 @@ pub type Ending = finished | out_of_fuel(line: Size) | fault(line: Size, message
 pub data Run { ending: Ending, spent: Size, counts: List<Int>, started: ProofOnly<List<Size>> }
 
 pub fn run<E>(rewritten: Rewritten, budget: Size, print: fn(Str) fails E) -> Run {
-  claim terminates
   claim if succeeds { result.spent <= budget }
   claim if succeeds and result.ending is :out_of_fuel(_) { result.spent == budget }
 
@@ -32,7 +31,6 @@ pub fn run<E>(rewritten: Rewritten, budget: Size, print: fn(Str) fails E) -> Run
 }
 
 fn run_to_end<E>(edit meter: Meter, print: fn(Str) fails E) -> Ending {
-  claim terminates
   claim meter.budget == old meter.budget and identical(meter.rewritten, old meter.rewritten)
   claim if succeeds and result is :out_of_fuel(_) { meter.spent == meter.budget }
 

@@ -1,6 +1,8 @@
 // stepbudget [FILE] [--fuel STEPS]
 //
 // Rewrites a student's program, prints it, runs it and lists how often each line ran.
+must terminate  // No program that a student hands in can keep this one busy forever.
+
 import cli
 import io
 import ./listing
