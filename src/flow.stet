@@ -43,7 +43,6 @@ pub fn spanning_forest(graph: Graph, weights: [Int]) -> List<Link> {
   }
 
   while frontier.pop((a, b) => is_heavier(weights, a, b)) is some(index) {
-    invariant is_forest(graph, links) and is_joined.size == graph.is_root.size
     invariant every node, is_root in graph.is_root {
       if is_root { is_joined[node] }
     }

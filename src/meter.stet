@@ -124,7 +124,6 @@ pub fn Meter.counts(self) -> List<Int> {
   nodes = @rewritten.program.nodes
   var unfinished = List.filled(nodes.size, 0)
   for done, node in @calls {
-    invariant unfinished.size == nodes.size
     invariant every index, count in unfinished { count == @calls[..done].count_of(index) }
 
     unfinished[node] += 1

@@ -47,7 +47,6 @@ pub fn recover(
 
   // Going backward, each link is the only edge at its node whose count is still unknown.
   for done, link in reverse forest {
-    invariant times.size == graph.edges.size and net.size == graph.is_root.size
     invariant every node, arrivals in net { arrivals == net_arrivals(graph.edges, times, node) }
     invariant every at in 0..times.size {
       times[at] == actual.by_edge[at] or any earlier in 0..done { forest[earlier].edge == at }
@@ -94,7 +93,6 @@ fn net_arrivals_by_node(graph: Graph, times: [Int]) -> List<Int> {
 
   var net = List.filled(graph.is_root.size, 0)
   for done, edge in graph.edges {
-    invariant net.size == graph.is_root.size
     invariant every node, arrivals in net {
       arrivals == range_list(0, done).sum(at => gain(graph.edges[at], times.get(at) else 0, node))
     }

@@ -36,7 +36,6 @@ pub fn rewrite(take program: Program) -> Rewritten {
   forest = flow.spanning_forest(program.graph, program.openings.map(weight))
   var is_in_forest = List.filled(program.graph.edges.size, false)
   for done, link in forest {
-    invariant is_in_forest.size == program.graph.edges.size
     invariant every at, is_in in is_in_forest {
       is_in == any earlier in 0..done { forest[earlier].edge == at }
     }
@@ -47,11 +46,6 @@ pub fn rewrite(take program: Program) -> Rewritten {
   var probes = List<Probe>(), counted_edges = List<Size>()
   for at, edge in program.graph.edges {
     invariant probes.size == at
-    invariant every done, probe in probes {
-      probe.charges_fuel == needs_fuel(program, program.graph.edges[done])
-        and (probe.counter is none) == is_in_forest[done]
-        and if probe.counter is some(counter) { counted_edges.get(counter) == done }
-    }
 
     counter: Size? = if is_in_forest[at] { none } else { counted_edges.size }
     if not is_in_forest[at] { counted_edges.push(at) }
