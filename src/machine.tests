@@ -89,3 +89,31 @@ test "the made-up programs end in every way" {
   expect endings.count(ending => ending is :out_of_fuel(_)) > 100
   expect endings.count(ending => ending is :fault(_, _)) > 10
 }
+
+// These are the programs that the test above compares, and only the lines that really run count.
+test "the made-up programs use the whole language" {
+  var ran = "", endings = Set<Text>()
+  for seed in 0..1000 {
+    sample = Sample.new(u64(seed))
+    counts = sample.run(200).counts
+    for at, line in sample.lines {
+      if counts[at] > 0 { ran.add("{line}\n") }
+      if at > 1 and line.starts_with("fn ") { endings.add(sample.lines[at - 2]) }
+    }
+  }
+
+  starts = [
+    "let ", "a = ", "f1(", "main()", "print()", "return\n", "return ", "if ", "} else if ",
+    "while ", "break", "continue", "fn f1()", "fn f1(a, b, fuel)",
+  ]
+  for start in starts { expect ran.contains("\n{start}") }
+
+  for operator in ["or", "and", "not", "==", "!=", "<", "<=", ">", ">=", "+", "-", "*", "/", "%"] {
+    expect ran.contains(" {operator} ")
+  }
+
+  expect ran.contains("(-") and ran.contains(`"tea"`)
+
+  // A function can end with a block, with a bare `return`, or with no statement at all.
+  expect endings.has("}") and endings.has("return") and endings.has(`fn main() {`)
+}

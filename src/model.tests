@@ -2,57 +2,71 @@
 // by walking those trees and counting every line directly. It uses none of the real code.
 import random { Rng }
 
-const function_count = 3
-const variable_names: List<Text> = ["a", "b"]
+const function_count = 4
 
-type Number =
-  | literal(Int)
-  | variable(Size)
-  | sum(Number, Number)
-  | difference(Number, Number)
-  | remainder(Number, Number)
-  | call(function: Size, Number, Number)
+// There are few names, so that a later block often declares one again.
+const variable_names: List<Text> = ["a", "b", "fuel", "count", "iffy", "f0"]
+const texts: List<Text> = ["", "tea", `} # é {`]
+const arithmetic: List<Text> = ["+", "-", "*", "/", "%"]
+const orderings: List<Text> = ["<", "<=", ">", ">="]
 
-type Condition =
-  | always
-  | less(Number, Number)
-  | negation(Condition)
-  | both(Condition, Condition)
-  | either(Condition, Condition)
+type Kind = number | truth | text | nothing
+type Value = number(Int) | truth(Bool) | text(Text) | nothing
 
-data Arm { line: Size, condition: Condition, body: List<Line> }
+type Expression =
+  | literal(Value)
+  | variable(Text)
+  | prefix(Text, Expression)
+  | infix(Expression, Text, Expression)
+  | call(function: Size, List<Expression>)
+
+data Arm { line: Size, condition: Expression, body: List<Line> }
 
 // With no `else`, `last_line` is the closing `}`, and `last_body` is empty.
 type Statement =
-  | assign(variable: Size, Number)
-  | print(Number)
+  | assign(variable: Text, Expression)
+  | evaluate(Expression)
+  | print(List<Expression>)
   | choose(arms: List<Arm>, last_line: Size, last_body: List<Line>)
-  | repeat(Condition, List<Line>)
+  | repeat(Expression, List<Line>)
   | leave_loop
   | next_turn
-  | give(Number)
+  | give(Expression)
 
 data Line { number: Size, statement: Statement }
-data Definition { line: Size, body: List<Line> }
+data Variable { name: Text, kind: Kind }
 
-// Every function takes `a` and `b`, and ends with a `return`. The last definition is `main`.
-pub type Sample { pub readonly lines: List<Text>, definitions: List<Definition>, rng: Rng }
+data Definition {
+  name: Text,
+  parameters: List<Variable>,
+  gives: Kind,
+  line: Size = 0,
+  body: List<Line> = [],
+}
+
+// The first definition is `main`. `function` is the one that's being written, and `scope` has its
+// variables.
+pub type Sample {
+  pub readonly lines: List<Text> = [],
+  definitions: List<Definition> = [],
+  function: Size = 0,
+  scope: List<Variable> = [],
+  rng: Rng,
+}
 
 pub fn Sample.new(seed: u64) -> Sample {
-  var sample = Sample { lines: [], definitions: [], rng: random.new(seed) }
-  for function in 0..function_count {
-    line = sample.write("fn f{function}(a, b) \{")
-    var body = sample.block(function, depth: 0, is_in_loop: false)
-    body.push(Line { number: sample.write("return a"), statement: :give(:variable(0)) })
-    _ = sample.write("}")
-    sample.definitions.push(Definition { line, body })
+  var sample = Sample { rng: random.new(seed) }
+  sample.definitions.push(Definition { name: "main", parameters: [], gives: :nothing })
+  for function in 1..function_count {
+    names = variable_names[..sample.rng.below(4)]
+    parameters = names.map(name => Variable { name, kind: sample.kind() })
+    gives: Kind = if sample.rng.below(4) == 0 { :nothing } else { sample.kind() }
+    sample.definitions.push(Definition { name: "f{function}", parameters, gives })
   }
 
-  line = sample.write("fn main() \{")
-  start = Number.call(0, :literal(1), :literal(5))
-  body = [Line { number: sample.write("print({start.source()})"), statement: :print(start) }]
-  _ = sample.write("}")
-  sample.definitions.push(Definition { line, body: copy body })
+  var order = List.filled_by(function_count, function => function)
+  sample.rng.shuffle(edit order)
+  for function in order { sample.define(function) }
   sample
 }
 
@@ -61,111 +75,205 @@ fn Sample.write(edit self, text: Str) -> Size {
   @lines.size - 1
 }
 
-fn Sample.block(edit self, function: Size, depth: Int, is_in_loop: Bool) -> List<Line> {
+fn Sample.pick(edit self, choices: [Text]) -> Text { choices[@rng.below(choices.size)] }
+
+fn Sample.kind(edit self) -> Kind {
+  match @rng.below(6) {
+    0 => :truth
+    1 => :text
+    else => :number
+  }
+}
+
+// A function that should give a value usually ends with a `return`. The rest end with anything.
+fn Sample.define(edit self, function: Size) {
+  Definition { name, parameters, gives, .. } = @definitions[function]
+  (@function, @scope) = (function, parameters)
+  line = @write("fn {name}({parameters.map(parameter => parameter.name).join(", ")}) \{")
+  var body = @statements(depth: 0, is_in_loop: false)
+  if gives != :nothing and @rng.below(8) > 0 {
+    body.push(Line { number: @lines.size, statement: @give() })
+  }
+
+  _ = @write("}")
+  (@definitions[function].line, @definitions[function].body) = (line, body)
+}
+
+fn Sample.block(edit self, depth: Int, is_in_loop: Bool) -> List<Line> {
+  outer_variables = @scope.size
+  body = @statements(depth, is_in_loop)
+  @scope.truncate(outer_variables)
+  body
+}
+
+fn Sample.statements(edit self, depth: Int, is_in_loop: Bool) -> List<Line> {
   var body = List<Line>()
-  for _ in 0..@rng.below(if depth == 0 { 6 } else { 4 }) {
-    if @rng.below(10) == 0 { _ = @write("# A comment") }
+  for _ in 0..@rng.below(if depth == 0 { 9 } else { 4 }) {
+    if @rng.below(10) == 0 { _ = @write(@pick(["", "# A comment"])) }
     number = @lines.size
-    body.push(Line { number, statement: @statement(function, depth, is_in_loop) })
+    body.push(Line { number, statement: @statement(depth, is_in_loop) })
   }
 
   body
 }
 
-fn Sample.statement(edit self, function: Size, depth: Int, is_in_loop: Bool) -> Statement {
-  match @rng.below(14) {
-    0..=2 if depth < 3 => @choice(function, depth, is_in_loop)
+fn Sample.statement(edit self, depth: Int, is_in_loop: Bool) -> Statement {
+  match @rng.below(20) {
+    0..=2 if depth < 3 => @choice(depth, is_in_loop)
     3..=4 if depth < 3 => {
-      condition = @condition(function, 0)
-      _ = @write("while {condition.source()} \{")
-      body = @block(function, depth + 1, is_in_loop: true)
+      condition = @expression(:truth, 0)
+      _ = @write("while {@source(condition)} \{")
+      body = @block(depth + 1, is_in_loop: true)
       _ = @write("}")
       :repeat(condition, body)
     }
-    5..=6 if is_in_loop => {
+    5..=7 if is_in_loop => {
       _ = @write("break")
       :leave_loop
     }
-    7 if is_in_loop => {
+    8 if is_in_loop => {
       _ = @write("continue")
       :next_turn
     }
-    8 if depth > 0 => {
-      value = @number(function, 0)
-      _ = @write("return {value.source()}")
-      :give(value)
+    9 if depth > 0 or @rng.below(4) == 0 => @give()
+    10..=11 => {
+      items = List.filled_by(@rng.below(4), _ => @expression(@kind(), 0))
+      _ = @write("print({@sources(items)})")
+      :print(items)
     }
-    9 => {
-      value = @number(function, 0)
-      _ = @write("print({value.source()})")
-      :print(value)
+    12..=14 if @callee() is some(callee) => {
+      call = @call(callee, 0)
+      _ = @write(@source(call))
+      :evaluate(call)
     }
-    else => {
-      variable = @rng.below(2)
-      value = Number.sum(:variable(variable), @number(function, 1))
-      _ = @write("{variable_names[variable]} = {value.source()}")
-      :assign(variable, value)
-    }
+    else => @assignment()
   }
 }
 
-fn Sample.choice(edit self, function: Size, depth: Int, is_in_loop: Bool) -> Statement {
+fn Sample.give(edit self) -> Statement {
+  kind = @definitions[@function].gives
+  if kind == :nothing {
+    _ = @write("return")
+    return :give(:literal(:nothing))
+  }
+
+  value = @expression(kind, 0)
+  _ = @write("return {@source(value)}")
+  :give(value)
+}
+
+// Declares the name that it picks, unless that's in scope already.
+fn Sample.assignment(edit self) -> Statement {
+  name = @pick(variable_names)
+  declared: Kind? = @scope.first_where(variable => variable.name == name)?.kind
+  kind = declared else @kind()
+  var value = @expression(kind, 0)
+
+  // A number often moves on from its last value, so that loops can end.
+  if declared == :number and @rng.below(2) == 0 { value = :infix(:variable(name), "+", value) }
+  if declared is none { @scope.push(Variable { name, kind }) }
+  _ = @write("{if declared is none { "let " } else { "" }}{name} = {@source(value)}")
+  :assign(name, value)
+}
+
+fn Sample.choice(edit self, depth: Int, is_in_loop: Bool) -> Statement {
   var arms = List<Arm>()
   while arms.is_empty() or @rng.below(3) == 0 {
-    condition = @condition(function, 0)
-    line = @write("{if arms.is_empty() { "if" } else { "} else if" }} {condition.source()} \{")
-    arms.push(Arm { line, condition, body: @block(function, depth + 1, is_in_loop) })
+    condition = @expression(:truth, 0)
+    line = @write("{if arms.is_empty() { "if" } else { "} else if" }} {@source(condition)} \{")
+    arms.push(Arm { line, condition, body: @block(depth + 1, is_in_loop) })
   }
 
   if @rng.below(2) == 0 { return :choose(arms, @write("}"), []) }
   last_line = @write("} else \{")
-  last_body = @block(function, depth + 1, is_in_loop)
+  last_body = @block(depth + 1, is_in_loop)
   _ = @write("}")
   :choose(arms, last_line, last_body)
 }
 
 // Most calls go to a later function, so that many programs finish.
-fn Sample.number(edit self, function: Size, depth: Int) -> Number {
-  callee = if @rng.below(8) == 0 { @rng.below(function_count) } else { function + 1 }
-  match if depth < 2 { @rng.below(12) } else { 11 - @rng.below(6) } {
-    0 => :sum(@number(function, depth + 1), @number(function, depth + 1))
-    1 => :difference(@number(function, depth + 1), @number(function, depth + 1))
-    2 => :remainder(@number(function, depth + 1), :literal(@rng.below(12)))
-    3..=5 if callee < function_count =>
-      :call(callee, @number(function, depth + 1), @number(function, depth + 1))
-    6..=8 => :variable(@rng.below(2))
-    else => :literal(@rng.below(9))
+fn Sample.callee(edit self) -> Size? {
+  callee = @rng.below(function_count)
+  if callee > @function or @rng.below(6) == 0 { callee } else { none }
+}
+
+fn Sample.call(edit self, callee: Size, depth: Int) -> Expression {
+  kinds = @definitions[callee].parameters.map(parameter => parameter.kind)
+  :call(callee, kinds.map(kind => @expression(kind, depth + 1)))
+}
+
+// Now and then it gives the wrong kind of value, as a student might.
+fn Sample.expression(edit self, wanted: Kind, depth: Int) -> Expression {
+  is_mistake = @rng.below(150) == 0
+  kind = if is_mistake { @kind() } else { wanted }
+  if depth >= 3 { return @operand(kind) }
+  if @rng.below(2) == 0 and @callee() is some(callee) {
+    if is_mistake or @definitions[callee].gives == kind { return @call(callee, depth) }
+  }
+
+  match (kind, @rng.below(12)) {
+    (:number, 0) => :prefix("-", @expression(:number, depth + 1))
+    (:number, 1..=4) => @infix(@pick(arithmetic), :number, depth)
+    (:truth, 0) => :prefix("not ", @expression(:truth, depth + 1))
+    (:truth, 1..=2) => @infix(@pick(["and", "or"]), :truth, depth)
+    (:truth, 3..=4) => @infix(@pick(["==", "!="]), @kind(), depth)
+    (:truth, 5..=9) => @infix(@pick(orderings), :number, depth)
+    else => @operand(kind)
   }
 }
 
-fn Sample.condition(edit self, function: Size, depth: Int) -> Condition {
-  match @rng.below(12) {
-    0 if depth < 2 => :negation(@condition(function, depth + 1))
-    1 if depth < 2 => :both(@condition(function, depth + 1), @condition(function, depth + 1))
-    2 if depth < 2 => :either(@condition(function, depth + 1), @condition(function, depth + 1))
-    3 => :always
-    else => :less(:variable(@rng.below(2)), @number(function, 1))
-  }
+fn Sample.infix(edit self, operator: Text, kind: Kind, depth: Int) -> Expression {
+  :infix(@expression(kind, depth + 1), operator, @expression(kind, depth + 1))
 }
 
-fn Number.source(self) -> Text {
+fn Sample.operand(edit self, kind: Kind) -> Expression {
+  names = @scope.filter(variable => variable.kind == kind).map(variable => variable.name)
+  if not names.is_empty() and @rng.below(3) > 0 { return :variable(@pick(names)) }
+  :literal(match kind {
+    :truth => :truth(@rng.below(2) == 0)
+    :text => :text(@pick(texts))
+    else => :number(if @rng.below(60) == 0 { Int.max_value() } else { @rng.below(12) })
+  })
+}
+
+// This follows README.md's list of operators, loosest first.
+table tightness(operator: Str) -> Int {
+  "or"              => 1
+  "and"             => 2
+  "+" or "-"        => 5
+  "*" or "/" or "%" => 6
+  else              => 4
+}
+
+// Writes only the parentheses that are needed where nothing looser than `floor` may stand.
+fn Sample.source(self, expression: Expression, floor: Int = 0) -> Text {
+  (level, text) = match expression {
+    :literal(:text(text)) => return "\"{text}\""
+    :literal(value) => return value.printed()
+    :variable(name) => return name
+    :call(function, arguments) => return "{@definitions[function].name}({@sources(arguments)})"
+    :prefix(operator, operand) => {
+      level = if operator == "-" { 7 } else { 3 }
+      (level, "{operator}{@source(operand, level)}")
+    }
+    :infix(left, operator, right) => {
+      level = tightness(operator)
+      left_floor = if level == tightness("==") { level + 1 } else { level }
+      (level, "{@source(left, left_floor)} {operator} {@source(right, level + 1)}")
+    }
+  }
+
+  if level < floor { "({text})" } else { text }
+}
+
+fn Sample.sources(self, items: [Expression]) -> Text { items.map(item => @source(item)).join(", ") }
+
+fn Value.printed(self) -> Text {
   match self {
-    :literal(value) => "{value}"
-    :variable(variable) => variable_names[variable]
-    :sum(a, b) => "({a.source()} + {b.source()})"
-    :difference(a, b) => "({a.source()} - {b.source()})"
-    :remainder(a, b) => "({a.source()} % {b.source()})"
-    :call(function, a, b) => "f{function}({a.source()}, {b.source()})"
-  }
-}
-
-fn Condition.source(self) -> Text {
-  match self {
-    :always => "true"
-    :less(a, b) => "{a.source()} < {b.source()}"
-    :negation(a) => "(not {a.source()})"
-    :both(a, b) => "({a.source()} and {b.source()})"
-    :either(a, b) => "({a.source()} or {b.source()})"
+    :number(number) => "{number}"
+    :truth(truth) => "{truth}"
+    :text(text) => text
+    :nothing => "nothing"
   }
 }
 
@@ -182,14 +290,15 @@ pub data Tally {
   stop: Stop? = none,
 }
 
-type Flow = onward | broke | continued | returned(Int)
+type Flow = onward | broke | continued | returned(Value)
+type Variables = Map<Text, Value>
 
 pub fn Sample.run(self, budget: Int) -> Tally {
   zeros = List.filled(@lines.size, 0)
   var tally = Tally { budget, counts: zeros, entries: zeros }
-  _ = tally.call(self, function_count, [0, 0]) catch stop {
+  _ = tally.call(self, 0, []) catch stop {
     tally.stop = stop
-    0
+    :nothing
   }
 
   tally
@@ -201,14 +310,17 @@ fn Tally.charge(edit self, line: Size) {
   @entries[line] += 1
 }
 
-fn Tally.call(edit self, sample: Sample, function: Size, take variables: [Int; 2]) -> Int {
+fn Tally.call(edit self, sample: Sample, function: Size, arguments: [Value]) -> Value {
   definition = sample.definitions[function]
   @charge(definition.line)
   @counts[definition.line] += 1
-  if @block(sample, definition.body, edit variables) is :returned(value) { value } else { 0 }
+  var variables = Map<Text, Value>()
+  for at, parameter in definition.parameters { variables[parameter.name] = arguments[at] }
+  :returned(value) = @block(sample, definition.body, edit variables) else return :nothing
+  value
 }
 
-fn Tally.block(edit self, sample: Sample, body: [Line], edit variables: [Int; 2]) -> Flow {
+fn Tally.block(edit self, sample: Sample, body: [Line], edit variables: Variables) -> Flow {
   for line in body {
     flow = @statement(sample, line, edit variables)
     if flow is not :onward { return flow }
@@ -217,14 +329,18 @@ fn Tally.block(edit self, sample: Sample, body: [Line], edit variables: [Int; 2]
   :onward
 }
 
-fn Tally.statement(edit self, sample: Sample, line: Line, edit variables: [Int; 2]) -> Flow {
+fn Tally.statement(edit self, sample: Sample, line: Line, edit variables: Variables) -> Flow {
   at = line.number
   @counts[at] += 1
   match line.statement {
-    :assign(variable, value) => variables[variable] = @value(sample, value, at, variables)
-    :print(value) => {
-      printed = @value(sample, value, at, variables)
-      @output.push("{printed}")
+    :assign(name, expression) => {
+      value = @value(sample, expression, at, variables)
+      variables[name] = value
+    }
+    :evaluate(call) => _ = @value(sample, call, at, variables)
+    :print(items) => {
+      printed = items.map(item => @value(sample, item, at, variables).printed())
+      @output.push(printed.join(" "))
     }
     :leave_loop => return :broke
     :next_turn => return :continued
@@ -253,30 +369,60 @@ fn Tally.statement(edit self, sample: Sample, line: Line, edit variables: [Int; 
   :onward
 }
 
-fn Tally.holds(edit self, sample: Sample, test: Condition, at: Size, variables: [Int; 2]) -> Bool {
-  match test {
-    :always => true
-    :less(a, b) => @value(sample, a, at, variables) < @value(sample, b, at, variables)
-    :negation(a) => not @holds(sample, a, at, variables)
-    :both(a, b) => @holds(sample, a, at, variables) and @holds(sample, b, at, variables)
-    :either(a, b) => @holds(sample, a, at, variables) or @holds(sample, b, at, variables)
+fn Tally.holds(
+  edit self,
+  sample: Sample,
+  test: Expression,
+  at: Size,
+  variables: Variables,
+) -> Bool {
+  :truth(truth) = @value(sample, test, at, variables) else fail Stop.error(at)
+  truth
+}
+
+fn Tally.value(edit self, sample: Sample, of: Expression, at: Size, variables: Variables) -> Value {
+  match of {
+    :literal(value) => value
+    :variable(name) => variables[name]
+    :call(function, arguments) =>
+      @call(sample, function, arguments.map(argument => @value(sample, argument, at, variables)))
+    :prefix("-", operand) =>
+      combine(:number(0), "-", @value(sample, operand, at, variables)) else fail Stop.error(at)
+    :prefix(_, operand) => :truth(not @holds(sample, operand, at, variables))
+    :infix(left, "and", right) =>
+      :truth(@holds(sample, left, at, variables) and @holds(sample, right, at, variables))
+    :infix(left, "or", right) =>
+      :truth(@holds(sample, left, at, variables) or @holds(sample, right, at, variables))
+    :infix(left, operator, right) => combine(
+      @value(sample, left, at, variables),
+      operator,
+      @value(sample, right, at, variables),
+    ) else fail Stop.error(at)
   }
 }
 
-fn Tally.value(edit self, sample: Sample, number: Number, at: Size, variables: [Int; 2]) -> Int {
-  (first, second) = match number {
-    :literal(value) => return value
-    :variable(variable) => return variables[variable]
-    :sum(a, b) | :difference(a, b) | :remainder(a, b) | :call(_, a, b) =>
-      (@value(sample, a, at, variables), @value(sample, b, at, variables))
+// Returns none for an error.
+fn combine(left: Value, operator: Str, right: Value) -> Value? {
+  if operator is "==" | "!=" {
+    are_alike =
+      (left, right) is (:number(_), :number(_)) | (:truth(_), :truth(_)) | (:text(_), :text(_))
+    return if are_alike { :truth((left == right) == (operator == "==")) } else { none }
   }
 
-  exact = match number {
-    :sum(_, _) => first.checked_add(second)
-    :difference(_, _) => first.checked_sub(second)
-    :call(function, _, _) => @call(sample, function, [first, second])
-    else => if second == 0 { none } else { (first % second + second) % second }
+  (:number(first), :number(second)) = (left, right) else return none
+  (a, b) = (i128(first), i128(second))
+  exact = match operator {
+    "<" => return :truth(a < b)
+    "<=" => return :truth(a <= b)
+    ">" => return :truth(a > b)
+    ">=" => return :truth(a >= b)
+    "+" => a + b
+    "-" => a - b
+    "*" => a * b
+    "/" if b != 0 => (a - (a % b + b) % b) / b
+    "%" if b != 0 => (a % b + b) % b
+    else => return none
   }
 
-  exact else fail Stop.error(at)
+  :number(try Int.of(exact))
 }
