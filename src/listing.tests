@@ -1,5 +1,5 @@
 import ./machine
-import ./model { Sample }
+import ./model { Sample, Stop }
 import ./parser
 
 fn listed(source: Str) -> Text {
@@ -70,25 +70,60 @@ test "a listing has the student's lines, and no more probes than are needed" (se
   }
 }
 
-// Each probe in the listing becomes a `print`, which makes it a program that can be run.
-test "the listing, run as it's written, does what the model does" (seed: u64) {
+// Each probe in the listing becomes a `print`, which makes it a program that can be run. The
+// machine has fuel to spare, so it's the listing's own checks that have to stop it.
+fn compare_listing_with_model(seed: u64, budget: Size) -> Stop? {
   sample = Sample.new(seed)
-  expected = sample.run(200)
-  if expected.stop is :no_fuel(_) { return }
+  expected = sample.run(budget)
+  listing = listed_sample(sample)
 
-  // A counter is in the block of the student's line above it, or in an added `else` before a `}`.
-  var source = List<Text>(), lines_seen = 0, block = 0, expected_counters = Map<Text, Int>()
-  for line in listed_sample(sample) {
+  // A probe is in the block of the student's line above it, or in an added `else` before a `}`.
+  var source = List<Text>(), lines_seen = 0, block = 0, block_of = Map<Text, Size>()
+  for line in listing {
     if not line.starts_with("$") { block = lines_seen }
     if not is_added(line) { lines_seen += 1 }
-    if line.starts_with("$count") { expected_counters[line] = expected.entries[block] }
-    source.push(if line.starts_with("$") { "print(\"{line}\")" } else { line })
+    probe = if line == "$fuel()" { "{line} {block}" } else { line }
+    if line.starts_with("$") { expect block_of.put(probe, block) is none }
+    source.push(if line.starts_with("$") { "print(\"{probe}\")" } else { line })
   }
 
-  var output = List<Text>()
+  var output = List<Text>(), spent = 0
   rewritten = rewriter.rewrite(parser.parse(source.map(line => line[..])))
-  _ = machine.run(rewritten, 200, line => output.push(line))
+  stop: Stop? = {
+    ran = machine.run(rewritten, budget + 100, line => {
+      if line.starts_with("$fuel") {
+        if spent == budget { fail Stop.no_fuel(block_of[line]) }
+        spent += 1
+      }
+
+      output.push(line)
+    })
+
+    expect ran.ending is not :out_of_fuel(_)
+    if ran.ending is :fault(at, _) {
+      :error(listing[..at].count(line => not is_added(line)))
+    } else {
+      none
+    }
+  } catch stopped {
+    stopped
+  }
+
+  expect stop == expected.stop and spent == expected.spent
   expect output.filter(line => not line.starts_with("$")) == expected.output
-  expect output.count(line => line == "$fuel()") == expected.spent
-  for counter, times in expected_counters { expect output.count(line => line == counter) == times }
+  for probe, at in block_of {
+    expect output.count(line => line == probe) == expected.entries[at]
+  }
+
+  stop
+}
+
+test "the listing, run as it's written, does what the model does" (seed: u64, budget: u8) {
+  _ = compare_listing_with_model(seed, budget)
+}
+
+test "the listing's own checks stop a run just where the model stops" {
+  stops = List.filled_by(300, seed => compare_listing_with_model(u64(seed), 200))
+  expect stops.count(stop => stop is some(:no_fuel(_))) > 30
+    and stops.count(stop => stop is none) > 100
 }
