@@ -1,5 +1,6 @@
 // These tests run the real main on a simulated machine.
 import server/scenarios { CommandResult, run_command, start_command }
+import ./model { Sample }
 
 const collatz: [u8] = embed "../examples/collatz.step"
 const collatz_report: [u8] = embed "../examples/collatz.out"
@@ -26,6 +27,37 @@ test "a runaway program exits with 3, and still gets its counts" with scenarios 
     expect ran.exit_code == 3 and ran.stderr == ""
     expect ran.stdout.contains("\n   98 ##########  7 |       continue\n")
     expect ran.stdout.ends_with("\n\nOut of fuel at line 5, after 100 of 100 steps.\n")
+  })
+}
+
+// The other comparisons with the model stop short of the text that a student reads.
+test "the report has the model's output, counts and ending" (seed: u64, budget: u8) with scenarios {
+  sample = Sample.new(seed)
+  expected = sample.run(budget)
+  with_tool(() => {
+    ran = run_command("--fuel {budget}", input: sample.lines.join("\n"))
+    lines = ran.stdout.lines()
+    output_at = lines.find("Output:") else panic("the report has no output section")
+    rows_at = lines.size - sample.lines.size - 2
+    expect lines[output_at + 1..rows_at - 2].map(line => Text(line.trim_prefix("  ")))
+      == expected.output
+
+    used = "{expected.spent} of {Int(budget).with_noun("step")}"
+    (exit_code, stopped_at, verdict): (Int, Size?, Text) = match expected.stop {
+      none => (0, none, "Finished, using {used}.")
+      some(:no_fuel(at)) => (3, at, "Out of fuel at line {at + 1}, after {used}.")
+      some(:error(at)) => (1, at, "Error at line {at + 1}, after {used}: ")
+    }
+
+    expect ran.exit_code == exit_code and lines[lines.size - 1].starts_with(verdict)
+    for at, text in sample.lines {
+      row = lines[rows_at + at]
+      expect row.ends_with(" {at + 1} {if stopped_at == at { ">" } else { "|" }} {text}".trim_end())
+      has_count = text is not "" | "# A comment" | "}" | `} else {`
+      words = row[..row.size - text.size].replace("#", "").words().map(word => Text(word))
+      expect words[..words.size - 2].join(" ")
+        == if has_count { "{expected.counts[at]}" } else { "" }
+    }
   })
 }
 

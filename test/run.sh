@@ -19,3 +19,11 @@ expect_verdict 3 'Out of fuel at line 2, after 1,000,000 of 1,000,000 steps.'
 # This is a million calls deep.
 printf 'fn main() {\n  main()\n}\n' > in
 expect_verdict 3 'Out of fuel at line 1, after 1,000,000 of 1,000,000 steps.'
+
+# A report that can't be written mustn't pass for a run that was reported.
+if [ -w /dev/full ]; then
+  code=0
+  "$PROGRAM" in > /dev/full 2> err || code=$?
+  [ "$code" = 4 ]
+  grep -q '^stepbudget: the output is incomplete' err
+fi
