@@ -73,6 +73,7 @@ pub fn Builder.add_continue(edit self, line: Size) {
 
 pub fn Builder.begin_loop(edit self, line: Size, take condition: List<Op>) {
   node = @add_test(line, condition, loop_heat)
+  @nodes[node].is_loop = true
   @loops.push(Loop { node })
 }
 

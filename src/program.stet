@@ -9,6 +9,7 @@ pub data Node {
   code: List<Op>,
   next: Size,  // The edge that it leaves by, unless it has a condition that's false.
   otherwise: Size?,
+  is_loop: Bool = false,
 }
 
 // Where a line can be added to the source so that it runs just when one edge is taken.
@@ -34,12 +35,27 @@ pub data Program {
     openings.size == graph.edges.size,
     main < functions.size,
     every function in functions { function.root < nodes.size and graph.is_root[function.root] },
-    every index, node in nodes { has_own_exits(graph, index, node) }
+    every index, node in nodes { has_own_exits(graph, index, node) },
+    every at in 0..graph.edges.size { has_right_direction(graph, nodes, at) }
+
+// What a student pays for: a call, or a turn of a loop.
+pub spec fn Program.is_step(self, edge: Size) -> Bool {
+  from = @graph.edges[edge].from
+  @graph.is_root[from] or (@nodes[from].is_loop and edge == @nodes[from].next)
+}
 
 fn has_own_exits(graph: Graph, index: Size, node: Node) -> Bool {
   if not starts_at(graph, node.next, index) { return false }
   otherwise = node.otherwise else return true
   otherwise != node.next and starts_at(graph, otherwise, index) and not graph.is_root[index]
+}
+
+// The way into a loop's body goes back, and every other way out of a statement goes forward.
+fn has_right_direction(graph: Graph, nodes: [Node], at: Size) -> Bool {
+  edge = graph.edges[at]
+  from = nodes[edge.from]
+  graph.is_root[edge.from]
+    or (nodes[edge.to].rank <= from.rank) == (from.is_loop and at == from.next)
 }
 
 fn starts_at(graph: Graph, edge: Size, node: Size) -> Bool {

@@ -22,6 +22,9 @@ pub type Rewritten {
         and @program.nodes[edge.from].rank < @program.nodes[edge.to].rank)
   }
 
+  // Calls and turns of loops are charged, and nothing else is.
+  claim every at, probe in @probes { probe.charges_fuel == @program.is_step(at) }
+
   // The edges that have counters are just those outside the forest, and no two share one.
   claim every at, probe in @probes {
     (probe.counter is none) == any link in @forest { link.edge == at }

@@ -36,3 +36,54 @@ test "of two `if`s in a loop, only one needs an `else` added" {
   expect probes_in(`fn main() {;while true {;if true {;print(1);};if true {;print(2);};};}`)
     == ["0>1 fuel count", "1>2 fuel", "2>3 count", "5>6 count", "5>1 count"]
 }
+
+// Lists every block of just this many lines, each ending in `;`.
+fn blocks(size: Int, is_in_loop: Bool) -> List<Text> {
+  if size == 0 { return [""] }
+  var found = List<Text>()
+  for first_size in 1..=size {
+    rests = blocks(size - first_size, is_in_loop)
+    for first in statements(first_size, is_in_loop) {
+      found.append(rests.map(rest => first + rest))
+    }
+  }
+
+  found
+}
+
+fn statements(size: Int, is_in_loop: Bool) -> List<Text> {
+  if size == 1 and is_in_loop { return ["print();", "return;", "break;", "continue;"] }
+  if size == 1 { return ["print();", "return;"] }
+  blocks(size - 2, is_in_loop: true).map(body => "while true \{;{body}};")
+    + arms(size - 1, is_in_loop).map(rest => "if true \{;{rest}")
+}
+
+// Lists what can follow the line that opens an arm of an `if`, up to its last `}`.
+fn arms(size: Int, is_in_loop: Bool) -> List<Text> {
+  var found = blocks(size - 1, is_in_loop).map(body => "{body}};")
+  for body_size in 0..size - 1 {
+    left = size - body_size - 1
+    rests = arms(left, is_in_loop).map(rest => "} else if true \{;{rest}")
+      + blocks(left - 1, is_in_loop).map(last => "} else \{;{last}};")
+    for body in blocks(body_size, is_in_loop) { found.append(rests.map(rest => body + rest)) }
+  }
+
+  found
+}
+
+// The proofs start from a Program's shape, which is only checked as it's built.
+test "every small function has the right shape, and only its call and its loops are charged" {
+  set_time_limit(120s)
+  for body in blocks(each(0..=8), is_in_loop: false) {
+    text = "fn main() \{;{body}}".replace(";", "\n")
+    lines = text.lines()
+    rewritten = rewrite(parser.parse(lines))
+    var charged = List<Str>()
+    for at, edge in rewritten.program.graph.edges {
+      node = rewritten.program.nodes[edge.from]
+      if rewritten.probes[at].charges_fuel { charged.push(lines[node.line]) }
+    }
+
+    expect charged == lines.filter(line => line.starts_with("fn") or line.starts_with("while"))
+  }
+}
