@@ -28,23 +28,65 @@ pub spec fn is_forest(graph: Graph, links: [Link]) -> Bool {
   }
 }
 
+// Whether a node is in the forest once its first `count` links have been added.
+pub spec fn is_reached(graph: Graph, links: [Link], count: Int, node: Size) -> Bool {
+  graph.is_root.get(node) == true or any at, link in links { at < count and link.node == node }
+}
+
+// Whether an edge would then add a node to the forest.
+pub spec fn leads_out(graph: Graph, links: [Link], count: Int, edge: Edge) -> Bool {
+  is_reached(graph, links, count, edge.from) != is_reached(graph, links, count, edge.to)
+}
+
+// Each link was the heaviest edge that led out of the forest so far.
+pub spec fn is_greedy(graph: Graph, weights: [Int], links: [Link]) -> Bool {
+  weights.size == graph.edges.size and every count, link in links {
+    link.edge < graph.edges.size
+      and leads_out(graph, links, count, graph.edges[link.edge])
+      and every at, edge in graph.edges {
+        if leads_out(graph, links, count, edge) { weights[at] <= weights[link.edge] }
+      }
+  }
+}
+
 // Grows a maximum spanning tree from each root by Prim's algorithm, ignoring the edges' directions.
 // The edges that are left out are the lightest that could be.
 pub fn spanning_forest(graph: Graph, weights: [Int]) -> List<Link> {
   require weights.size == graph.edges.size
   claim is_forest(graph, result)
+  claim is_greedy(graph, weights, result)
+
+  // It only stops when no edge leads any further.
+  claim every edge in graph.edges { not leads_out(graph, result, result.size, edge) }
 
   touching = edges_by_node(graph)
   var links = List<Link>(), is_joined = copy graph.is_root, frontier = Heap<Size>()
   for index, edge in graph.edges {
+    invariant every at in frontier.items() { at < graph.edges.size }
+    invariant is_heap(frontier.items(), (a, b) => is_heavier(weights, a, b))
+    invariant every at in 0..index {
+      if is_joined[graph.edges[at].from] or is_joined[graph.edges[at].to] {
+        frontier.items().has(at)
+      }
+    }
+
     if is_joined[edge.from] or is_joined[edge.to] {
       frontier.push(index, (a, b) => is_heavier(weights, a, b))
     }
   }
 
   while frontier.pop((a, b) => is_heavier(weights, a, b)) is some(index) {
-    invariant every node, is_root in graph.is_root {
-      if is_root { is_joined[node] }
+    invariant is_joined.size == graph.is_root.size
+    invariant every node, joined in is_joined {
+      joined == is_reached(graph, links, links.size, node)
+    }
+
+    invariant is_forest(graph, links)
+    invariant is_greedy(graph, weights, links)
+    invariant every at in frontier.items() { at < graph.edges.size }
+    invariant is_heap(frontier.items(), (a, b) => is_heavier(weights, a, b))
+    invariant every at, edge in graph.edges {
+      if is_joined[edge.from] != is_joined[edge.to] { frontier.items().has(at) }
     }
 
     invariant every link in links {
@@ -56,9 +98,28 @@ pub fn spanning_forest(graph: Graph, weights: [Int]) -> List<Link> {
     edge = graph.edges[index]
     if is_joined[edge.from] == is_joined[edge.to] { continue }
     node = if is_joined[edge.from] { edge.to } else { edge.from }
+    prove every at, other in graph.edges {
+      if is_joined[other.from] != is_joined[other.to] { weights[at] <= weights[index] }
+    }
+
+    spec earlier = links
     is_joined[node] = true
     links.push(Link { edge: index, node })
-    for next in touching[node] { frontier.push(next, (a, b) => is_heavier(weights, a, b)) }
+    prove every count in 0..=earlier.size {
+      every other in 0..is_joined.size {
+        is_reached(graph, links, count, other) == is_reached(graph, earlier, count, other)
+      }
+    }
+
+    spec waiting = frontier.items()
+    for done, next in touching[node] {
+      invariant every at in frontier.items() { at < graph.edges.size }
+      invariant is_heap(frontier.items(), (a, b) => is_heavier(weights, a, b))
+      invariant every at in waiting { frontier.items().has(at) }
+      invariant every at in touching[node][..done] { frontier.items().has(at) }
+
+      frontier.push(next, (a, b) => is_heavier(weights, a, b))
+    }
   }
 
   links
@@ -68,6 +129,13 @@ pub fn spanning_forest(graph: Graph, weights: [Int]) -> List<Link> {
 fn is_heavier(weights: [Int], a: Size, b: Size) -> Bool { (weights[a], b) > (weights[b], a) }
 
 fn edges_by_node(graph: Graph) -> List<List<Size>> {
+  claim result.size == graph.is_root.size
+  claim every edges in result {
+    every at in edges { at < graph.edges.size }
+  }
+
+  claim every at, edge in graph.edges { result[edge.from].has(at) and result[edge.to].has(at) }
+
   var touching = List.filled(graph.is_root.size, List<Size>())
   for index, edge in graph.edges {
     touching[edge.from].push(index)
