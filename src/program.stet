@@ -12,6 +12,9 @@ pub data Node {
   is_loop: Bool = false,
 }
 
+// The way out that never leads into a loop's body.
+pub fn Node.onward(self) -> Size { @otherwise else @next }
+
 // Where a line can be added to the source so that it runs just when one edge is taken.
 pub type Site =
   | after(line: Size)     // At the top of the block that this line opens.
@@ -36,7 +39,8 @@ pub data Program {
     main < functions.size,
     every function in functions { function.root < nodes.size and graph.is_root[function.root] },
     every index, node in nodes { has_own_exits(graph, index, node) },
-    every at in 0..graph.edges.size { has_right_direction(graph, nodes, at) }
+    every at in 0..graph.edges.size { has_right_direction(graph, nodes, at) },
+    every at, opening in openings { opening is not none or is_onward(graph, nodes, at) }
 
 // What a student pays for: a call, or a turn of a loop.
 pub spec fn Program.is_step(self, edge: Size) -> Bool {
@@ -46,7 +50,7 @@ pub spec fn Program.is_step(self, edge: Size) -> Bool {
 
 fn has_own_exits(graph: Graph, index: Size, node: Node) -> Bool {
   if not starts_at(graph, node.next, index) { return false }
-  otherwise = node.otherwise else return true
+  otherwise = node.otherwise else return not node.is_loop
   otherwise != node.next and starts_at(graph, otherwise, index) and not graph.is_root[index]
 }
 
@@ -56,6 +60,11 @@ fn has_right_direction(graph: Graph, nodes: [Node], at: Size) -> Bool {
   from = nodes[edge.from]
   graph.is_root[edge.from]
     or (nodes[edge.to].rank <= from.rank) == (from.is_loop and at == from.next)
+}
+
+fn is_onward(graph: Graph, nodes: [Node], at: Size) -> Bool {
+  from = graph.edges[at].from
+  not graph.is_root[from] and nodes[from].onward() == at
 }
 
 fn starts_at(graph: Graph, edge: Size, node: Size) -> Bool {

@@ -1,4 +1,6 @@
 // Decides where a program's fuel checks and counters go.
+part placement
+
 import ./flow { Edge, Link }
 import ./program { Opening, Program }
 
@@ -33,10 +35,17 @@ pub type Rewritten {
     if probe.counter is some(counter) { @counted_edges.get(counter) == at }
   }
 
+  // A probe only goes where the listing has a place to show it.
+  claim every at, probe in @probes {
+    if probe.charges_fuel or probe.counter is not none { @program.openings[at] is not none }
+  }
+
 pub fn rewrite(take program: Program) -> Rewritten {
   claim identical(result.program, old program)
 
-  forest = flow.spanning_forest(program.graph, program.openings.map(weight))
+  weights = program.openings.map(weight)
+  forest = flow.spanning_forest(program.graph, weights)
+  proof closed_edges_are_in_forest(program, weights, forest)
   var is_in_forest = List.filled(program.graph.edges.size, false)
   for done, link in forest {
     invariant every at, is_in in is_in_forest {
@@ -65,10 +74,12 @@ fn needs_fuel(program: Program, edge: Edge) -> Bool {
 
 // The tree prefers busy edges, so that the counters run less often, and then edges that would need
 // an `else` to be added. An edge with no opening has no place for a counter, so it comes first of
-// all. Those always fit in the tree: each node has at most one, and it leads forward.
+// all. placement.stet proves that those always fit in the tree.
 fn weight(opening: Opening?) -> Int {
+  claim (result == Int.max_value()) == (opening is none)
+
   Opening { site, heat } = opening else return Int.max_value()
-  2 * heat + (if site is :new_else(_) { 1 } else { 0 })
+  2 * heat - (if site is :new_else(_) { 0 } else { 1 })
 }
 
 // Any way of going round within a function passes through a fuel check. A cycle through calls
