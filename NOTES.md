@@ -1,7 +1,7 @@
 # Notes
 
 ## Open questions about the spec
-- **What are "most branches"?** I read them as the edges of a function's flow graph, and at least half of those never get a counter. A function with n conditions gets n + 1 counters, which is all that a spanning tree leaves out. So if a branch means only one way out of an `if` or a `while`, about half have a counter.
+- **What are "most branches"?** I read them as the edges of a function's flow graph, and only those outside a spanning tree get a counter (rule 6). That doesn't spare most of them in every function. One that holds only conditions has one more edge with a counter than without, so a `main` with only an empty `while true` has counters on two of its three. And if a branch means only one way out of an `if` or a `while`, half of them or one more have a counter, so both arms of a lone `if` do.
 - **Does a call that can't be recursive cost fuel?** I chose yes. Sixty functions that each call the next one twice have no cycle, and would still run for centuries.
 - **What is listed for a run that doesn't finish?** The spec promises nothing. I chose exact counts up to the stop, since that's when a student needs them most.
 - **Should memory have a limit of its own?** The spec gives none, so only fuel stops recursion. Each unfinished call holds about 24 bytes, and 16 more for each variable. Endless recursion on the default budget takes about 180 MB with ten variables, and 1.6 GB with a hundred. A smaller `--fuel` lowers that in proportion.
@@ -12,7 +12,7 @@
 3. The count beside each of my lines is the one that counting that line directly would give.
 4. Nothing that I write can read or change the added counters, or the fuel.
 5. Apart from being stopped, the rewritten program does just what mine does, and it's the program that I'm shown.
-6. Most branches have no counter.
+6. A function has one counter, and one more for each condition (`if`, `else if` or `while`). It has an edge with no counter for each statement, conditions included. So at least half of its edges have none if it has a statement that isn't a condition, and most have none if it has two.
 
 ## Other rules
 - A line's count is how often it started. A `fn` line counts calls, and an `if`, `else if` or `while` line counts tests of its condition. `}` and `} else {` have no count.

@@ -58,6 +58,9 @@ pub fn spanning_forest(graph: Graph, weights: [Int]) -> List<Link> {
 
   // It only stops when no edge leads any further.
   claim every edge in graph.edges { not leads_out(graph, result, result.size, edge) }
+  claim if every node in 0..graph.is_root.size { is_reached(graph, result, result.size, node) } {
+    result.size == graph.is_root.count(is_root => not is_root)
+  }
 
   touching = edges_by_node(graph)
   var links = List<Link>(), is_joined = copy graph.is_root, frontier = Heap<Size>()
@@ -82,6 +85,8 @@ pub fn spanning_forest(graph: Graph, weights: [Int]) -> List<Link> {
     }
 
     invariant is_forest(graph, links)
+    invariant links.size + is_joined.count(joined => not joined)
+      == graph.is_root.count(is_root => not is_root)
     invariant is_greedy(graph, weights, links)
     invariant every at in frontier.items() { at < graph.edges.size }
     invariant is_heap(frontier.items(), (a, b) => is_heavier(weights, a, b))

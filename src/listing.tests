@@ -65,6 +65,12 @@ test "a listing has the student's lines, and no more probes than are needed" (se
   choices = sample.lines.count(line => line.contains("if "))
   expect listing.count(line => line.starts_with("$count")) == functions + loops + choices
   expect listing.count(line => line == "$fuel()") == functions + loops
+  for function in listing.join("\n").split_text("\nfn ") {
+    own = function.lines()
+    conditions = own.count(line => line.starts_with("while ") or line.contains("if "))
+    expect own.count(line => line.starts_with("$count")) == conditions + 1
+  }
+
   for at, line in listing {
     if line.starts_with("fn ") or line.starts_with("while ") { expect listing[at + 1] == "$fuel()" }
   }

@@ -15,13 +15,13 @@ spec fn is_grown(program: Program, weights: [Int], forest: [Link]) -> Bool {
     }
 }
 
-proof fn closed_edges_are_in_forest(program: Program, weights: [Int], forest: [Link]) {
+proof fn forest_is_complete(program: Program, weights: [Int], forest: [Link]) {
   require is_grown(program, weights, forest)
   claim every at, opening in program.openings {
     opening is not none or any link in forest { link.edge == at }
   }
 
-  prove every node in 0..program.nodes.size {
+  claim every node in 0..program.nodes.size {
     flow.is_reached(program.graph, forest, forest.size, node)
   } by {
     is_reached_in_the_end(program, weights, forest, node)

@@ -36,6 +36,7 @@ pub data Program {
 }
   where nodes.size == graph.is_root.size,
     openings.size == graph.edges.size,
+    graph.edges.size == nodes.size + nodes.count(node => node.otherwise is not none),
     main < functions.size,
     every function in functions { function.root < nodes.size and graph.is_root[function.root] },
     every index, node in nodes { has_own_exits(graph, index, node) },

@@ -35,6 +35,14 @@ pub type Rewritten {
     if probe.counter is some(counter) { @counted_edges.get(counter) == at }
   }
 
+  // There's a counter for each function and each condition, and an edge goes without one for each
+  // statement.
+  claim @counted_edges.size
+    == @program.graph.is_root.count(is_root => is_root)
+      + @program.nodes.count(node => node.otherwise is not none)
+  claim @probes.count(probe => probe.counter is none)
+    == @program.graph.is_root.count(is_root => not is_root)
+
   // A probe only goes where the listing has a place to show it.
   claim every at, probe in @probes {
     if probe.charges_fuel or probe.counter is not none { @program.openings[at] is not none }
@@ -45,12 +53,14 @@ pub fn rewrite(take program: Program) -> Rewritten {
 
   weights = program.openings.map(weight)
   forest = flow.spanning_forest(program.graph, weights)
-  proof closed_edges_are_in_forest(program, weights, forest)
+  proof forest_is_complete(program, weights, forest)
   var is_in_forest = List.filled(program.graph.edges.size, false)
   for done, link in forest {
     invariant every at, is_in in is_in_forest {
       is_in == any earlier in 0..done { forest[earlier].edge == at }
     }
+
+    invariant is_in_forest.count(is_in => is_in) == done
 
     is_in_forest[link.edge] = true
   }
@@ -58,6 +68,9 @@ pub fn rewrite(take program: Program) -> Rewritten {
   var probes = List<Probe>(), counted_edges = List<Size>()
   for at, edge in program.graph.edges {
     invariant probes.size == at
+    invariant probes.count(probe => probe.counter is none)
+      == is_in_forest[..at].count(is_in => is_in)
+    invariant counted_edges.size + probes.count(probe => probe.counter is none) == at
 
     counter: Size? = if is_in_forest[at] { none } else { counted_edges.size }
     if not is_in_forest[at] { counted_edges.push(at) }

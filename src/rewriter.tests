@@ -37,6 +37,14 @@ test "of two `if`s in a loop, only one needs an `else` added" {
     == ["0>1 fuel count", "1>2 fuel", "2>3 count", "5>6 count", "5>1 count"]
 }
 
+// These are the cases that NOTES.md gives, in which most edges or most arms do have a counter.
+test "a function that's nearly all conditions saves few counters" {
+  expect probes_in(`fn main() {;}`) == ["0>0 fuel count"]
+  expect probes_in(`fn main() {;if true {;};}`) == ["0>1 fuel", "1>0 count", "1>0 count"]
+  expect probes_in(`fn main() {;if true {;print(1);} else {;print(2);};}`)
+    == ["0>1 fuel", "1>2 count", "1>4 count"]
+}
+
 // Lists every block of just this many lines, each ending in `;`.
 fn blocks(size: Int, is_in_loop: Bool) -> List<Text> {
   if size == 0 { return [""] }
@@ -72,7 +80,7 @@ fn arms(size: Int, is_in_loop: Bool) -> List<Text> {
 }
 
 // The proofs start from a Program's shape, which is only checked as it's built.
-test "every small function has the right shape, and only its call and its loops are charged" {
+test "every small function has the right shape, and the probes that it needs" {
   set_time_limit(120s)
   for body in blocks(each(0..=8), is_in_loop: false) {
     text = "fn main() \{;{body}}".replace(";", "\n")
@@ -85,5 +93,10 @@ test "every small function has the right shape, and only its call and its loops 
     }
 
     expect charged == lines.filter(line => line.starts_with("fn") or line.starts_with("while"))
+
+    conditions = lines.count(line => line.contains("true"))
+    others = lines.count(line => line is "print()" | "return" | "break" | "continue")
+    counters = rewritten.counted_edges.size
+    expect counters == conditions + 1 and rewritten.probes.size - counters == conditions + others
   }
 }
