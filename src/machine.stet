@@ -1,8 +1,10 @@
 // Runs a rewritten program. The meter says which line is next, and the workspace runs that line.
 // All that passes between them is which function is called and whether a condition held.
 import ./meter { Meter }
+import ./plain { State }
+import ./program { Program }
 import ./rewriter { Rewritten }
-import ./workspace { Outcome, Workspace }
+import ./workspace { Op, Outcome, Workspace }
 
 pub type Ending = finished | out_of_fuel(line: Size) | fault(line: Size, message: Text)
 
@@ -13,6 +15,17 @@ pub data Run { ending: Ending, spent: Size, counts: List<Int>, started: ProofOnl
 pub fn run<E>(rewritten: Rewritten, budget: Size, print: fn(Str) fails E) -> Run {
   claim if succeeds { result.spent <= budget }
   claim if succeeds and result.ending is :out_of_fuel(_) { result.spent == budget }
+
+  // The workspace runs just the code that the plain program would, with just the same values, and
+  // the output is the same too. So none of that depends on the fuel or the counters.
+  claim before Workspace.run(space, code) { is_next_line(rewritten.program, space, code) }
+  claim before show(text, _) { is_next_output(rewritten.program, text) }
+
+  // It ends as the plain program does, or else just before one of its calls or turns. By then that
+  // has made `spent` of those, started the same lines and printed nothing more.
+  claim if succeeds {
+    is_plain_ending(rewritten.program, result.ending, result.spent, result.started)
+  }
 
   // However the run ends, each line's count is what counting it directly gives.
   claim if succeeds {
@@ -31,13 +44,34 @@ pub fn run<E>(rewritten: Rewritten, budget: Size, print: fn(Str) fails E) -> Run
 }
 
 fn run_to_end<E>(edit meter: Meter, print: fn(Str) fails E) -> Ending {
+  proved require meter.spent == 0 and meter.calls.is_empty() and meter.started.is_empty()
   claim meter.budget == old meter.budget and identical(meter.rewritten, old meter.rewritten)
   claim if succeeds and result is :out_of_fuel(_) { meter.spent == meter.budget }
+  claim before Workspace.run(space, code) {
+    is_next_line((old meter).rewritten.program, space, code)
+  }
+
+  claim before show(text, _) { is_next_output((old meter).rewritten.program, text) }
+  claim if succeeds {
+    is_plain_ending(meter.rewritten.program, result, meter.spent, meter.started)
+  }
 
   program = meter.rewritten.program
   var space = Workspace.new(), outcome = Outcome.call(program.main)
   loop {
     invariant meter.budget == old meter.budget and identical(meter.rewritten, old meter.rewritten)
+    invariant plain_state(program) is some(state)
+      and keeps_pace(state, meter, space)
+      and state.started == meter.started
+      and state.outcome == outcome
+      and state.output.size == show.calls.size + (if outcome is :printed(_) { 1 } else { 0 })
+      and if outcome is :printed(text) { state.output[show.calls.size] == text }
+    invariant space.has_calls(meter.calls.size)
+    invariant if meter.calls.is_empty() {
+      outcome is :call(_)
+    } else {
+      space.is_mid_line() == (outcome is :call(_))
+    }
 
     // Each move spends fuel, returns from a call, or goes on to a line of a higher rank.
     decreases (meter.budget - meter.spent, meter.calls.size, ranks_ahead(meter))
@@ -49,7 +83,7 @@ fn run_to_end<E>(edit meter: Meter, print: fn(Str) fails E) -> Ending {
         meter.call(index)
       }
       :printed(text) => {
-        print(text)
+        show(text, print)
         meter.advance(condition_failed: false)
       }
       :done => meter.advance(condition_failed: false)
@@ -62,9 +96,64 @@ fn run_to_end<E>(edit meter: Meter, print: fn(Str) fails E) -> Ending {
       :moved => {}
     }
 
+    prove plain_state(program) is some(state)
+      and plain.moved(program, state) is some(next)
+      and keeps_pace(next, meter, space)
+      and next.output.size == show.calls.size
+      and meter.started
+        == if meter.calls.last() is some(line) and not space.is_mid_line() {
+          next.started + [line]
+        } else {
+          next.started[..]
+        }
+
+    prove space.has_calls(meter.calls.size)
+
     node = meter.current() else return :finished
     outcome = space.run(node.code) catch fault { return :fault(node.line, fault.message) }
   }
+}
+
+// A claim can name this function's calls, but not a parameter's, so all output goes through here.
+fn show<E>(text: Str, print: fn(Str) fails E) { print(text) }
+
+// Where the plain program is, once it has run code as many times as the real workspace has.
+spec fn plain_state(program: Program) -> State? { plain.after(program, Workspace.run.calls.size) }
+
+spec fn keeps_pace(state: State, meter: Meter, space: Workspace) -> Bool {
+  state.status is :running
+    and state.calls == meter.calls
+    and state.steps == meter.spent
+    and identical(state.space, space)
+}
+
+spec fn is_next_line(program: Program, space: Workspace, code: [Op]) -> Bool {
+  plain_state(program) is some(state)
+    and state.status is :running
+    and plain.moved(program, state) is some(next)
+    and identical(space, next.space)
+    and plain.current(program, next) is some(node)
+    and identical(code, node.code[..])
+}
+
+spec fn is_next_output(program: Program, text: Str) -> Bool {
+  plain_state(program) is some(state)
+    and state.output.size == show.calls.size + 1
+    and state.output[show.calls.size] == text
+}
+
+// The round that finishes a program runs no code.
+spec fn is_plain_ending(program: Program, ending: Ending, spent: Int, started: [Size]) -> Bool {
+  rounds = Workspace.run.calls.size + (if ending is :finished { 1 } else { 0 })
+  plain.after(program, rounds) is some(state)
+    and state.steps == spent
+    and state.started == started
+    and state.output.size == show.calls.size
+    and match ending {
+      :finished => state.status is :finished
+      :fault(line, message) => state.status == :fault(line, message)
+      :out_of_fuel(line) => plain.waits_for_a_step(program, state, line)
+    }
 }
 
 spec fn ranks_ahead(meter: Meter) -> Int {

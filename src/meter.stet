@@ -73,22 +73,56 @@ pub fn Meter.current(self) -> read Node? { @rewritten.program.nodes[try @calls.l
 
 // Begins a call of the function that has this index.
 pub fn Meter.call(edit self, function: Size) -> Move {
+  claim @has_tried(
+    old self,
+    @rewritten.program.nodes[@rewritten.program.functions[function].root].next,
+    result,
+  )
+
   root = @rewritten.program.functions[function].root
   @follow(root, @rewritten.program.nodes[root].next)
 }
 
 // Leaves the current line, by its second edge if it has a condition that turned out false.
 pub fn Meter.advance(edit self, condition_failed: Bool) -> Move {
+  claim (old self).current() is some(node)
+    and (if condition_failed { node.otherwise } else { node.next }) is some(edge)
+    and @has_tried(old self, edge, result)
+
   from = @calls.last() else panic("a call is under way")
   node = @rewritten.program.nodes[from]
   if not condition_failed { return @follow(from, node.next) }
   @follow(from, node.otherwise else panic("a line with a condition has two edges"))
 }
 
+// Whether this is what trying to take an edge makes of `earlier`.
+pub spec fn Meter.has_tried(self, earlier: Meter, at: Size, move: Move) -> Bool {
+  program = earlier.rewritten.program
+  edge = program.graph.edges.get(at) else return false
+  if program.is_step(at) and earlier.spent == earlier.budget {
+    return identical(self, earlier) and move == :out_of_fuel(program.nodes[edge.from].line)
+  }
+
+  is_call = program.graph.is_root[edge.from]
+  is_return = program.graph.is_root[edge.to]
+  if not is_call and earlier.calls.is_empty() { return false }
+  waiting = if is_call { earlier.calls[..] } else { earlier.calls[..earlier.calls.size - 1] }
+  called = if is_call { earlier.started + [edge.from] } else { earlier.started[..] }
+  identical(@rewritten, earlier.rewritten)
+    and @budget == earlier.budget
+    and @spent == earlier.spent + (if program.is_step(at) { 1 } else { 0 })
+    and if is_return {
+      move is :returned and @calls == waiting and @started == called
+    } else {
+      move is :moved and @calls == waiting + [edge.to] and @started == called + [edge.to]
+    }
+}
+
 fn Meter.follow(edit self, from: Size, edge: Size) -> Move {
   proved require @rewritten.program.nodes.get(from) is some(node)
     and (edge == node.next or node.otherwise == edge)
   proved require @rewritten.program.graph.is_root[from] or @calls.last() == from
+  claim @has_tried(old self, edge, result)
 
   graph = @rewritten.program.graph
   probe = @rewritten.probes[edge]

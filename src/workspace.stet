@@ -38,8 +38,19 @@ pub type Workspace {
 
 pub fn Workspace.new() -> Workspace { Workspace {} }
 
+// Whether the next `run` goes on with a line that has already started.
+pub spec fn Workspace.is_mid_line(self) -> Bool { @resume_at > 0 }
+
+// Whether this many calls are under way, and each but the first was made by a line that will go on.
+pub spec fn Workspace.has_calls(self, count: Int) -> Bool {
+  @callers.size == count and every at in 1..@callers.size { @callers[at].resume_at > 0 }
+}
+
 // Begins a call. Its arguments are on top of the stack, and become its first variables.
 pub fn Workspace.enter(edit self, parameter_count: Size, variable_count: Size) {
+  claim @callers == old @callers + [Frame { base: old @base, resume_at: old @resume_at }]
+  claim not @is_mid_line()
+
   @callers.push(Frame { base: @base, resume_at: @resume_at })
   @base = @stack.size - parameter_count
   @resume_at = 0
@@ -48,6 +59,8 @@ pub fn Workspace.enter(edit self, parameter_count: Size, variable_count: Size) {
 
 // Ends a call, and hands its result to the line that made it.
 pub fn Workspace.leave(edit self) {
+  claim old @callers == @callers + [Frame { base: @base, resume_at: @resume_at }]
+
   caller = @callers.pop() else panic("only a call that was entered is left")
   @stack.truncate(@base)
   @stack.push(replace(edit @return_value, :nothing))
@@ -58,6 +71,8 @@ pub fn Workspace.leave(edit self) {
 // Runs a line's code from its start, or from just after the call that it was waiting for.
 pub fn Workspace.run(edit self, code: [Op]) -> Outcome {
   claim terminates
+  claim @callers == old @callers
+  claim if succeeds { @is_mid_line() == (result is :call(_)) }
 
   var at: Int = replace(edit @resume_at, 0)
   while at < code.size {
