@@ -27,6 +27,13 @@ pub fn run<E>(rewritten: Rewritten, budget: Size, print: fn(Str) fails E) -> Run
     is_plain_ending(rewritten.program, result.ending, result.spent, result.started)
   }
 
+  // A program that can end within the budget is never stopped.
+  claim every rounds: Int {
+    if succeeds and plain.ends_within(rewritten.program, rounds, budget) {
+      result.ending is not :out_of_fuel(_)
+    }
+  }
+
   // However the run ends, each line's count is what counting it directly gives.
   claim if succeeds {
     result.counts.size == rewritten.program.nodes.size
@@ -40,6 +47,12 @@ pub fn run<E>(rewritten: Rewritten, budget: Size, print: fn(Str) fails E) -> Run
 
   var meter = Meter.new(rewritten, budget)
   ending = run_to_end(edit meter, print)
+  prove every rounds: Int {
+    if plain.ends_within(rewritten.program, rounds, budget) { ending is not :out_of_fuel(_) }
+  } by {
+    plain.needs_another_step(rewritten.program, Workspace.run.calls.size, rounds)
+  }
+
   Run { ending, spent: meter.spent, counts: meter.counts(), started: meter.started }
 }
 
@@ -152,7 +165,7 @@ spec fn is_plain_ending(program: Program, ending: Ending, spent: Int, started: [
     and match ending {
       :finished => state.status is :finished
       :fault(line, message) => state.status == :fault(line, message)
-      :out_of_fuel(line) => plain.waits_for_a_step(program, state, line)
+      :out_of_fuel(line) => plain.next_step(program, state) == line
     }
 }
 

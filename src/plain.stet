@@ -37,14 +37,15 @@ pub spec fn after(program: Program, rounds: Int) -> State? {
   worked(program, try moved(program, state))
 }
 
-// Whether the next thing that the program does is to call the function, or enter the loop, on a
-// line.
-pub spec fn waits_for_a_step(program: Program, state: State, line: Size) -> Bool {
-  state.status is :running
-    and next_edge(program, state) is some(at)
-    and program.graph.edges.get(at) is some(edge)
-    and program.is_step(at)
-    and line == program.nodes[edge.from].line
+// If the program's next move is a call or a turn of a loop, this is that function's or loop's line.
+pub spec fn next_step(program: Program, state: State) -> Size? {
+  at = try next_edge(program, state)
+  edge = try program.graph.edges.get(at)
+  if state.status is :running and program.is_step(at) {
+    program.nodes[edge.from].line
+  } else {
+    none
+  }
 }
 
 spec fn next_edge(program: Program, state: State) -> Size? {
@@ -96,6 +97,37 @@ spec fn worked(program: Program, state: State) -> State? {
   }
 
   next
+}
+
+// Whether the program has finished or made a mistake by then, with at most `budget` calls and
+// turns.
+pub spec fn ends_within(program: Program, rounds: Int, budget: Int) -> Bool {
+  after(program, rounds) is some(state) and state.status is not :running and state.steps <= budget
+}
+
+// A run is only stopped just before a step, with its whole budget spent (machine.run). So a program
+// that can end within its budget is never stopped.
+pub proof fn needs_another_step(program: Program, so_far: Int, rounds: Int) {
+  require so_far >= 0
+  claim if after(program, so_far) is some(state) and next_step(program, state) is not none {
+    not ends_within(program, rounds, state.steps)
+  }
+
+  only_goes_on(program, rounds, so_far)
+  only_goes_on(program, so_far + 1, rounds)
+}
+
+// Steps are never given back, and a program that has ended stays ended.
+proof fn only_goes_on(program: Program, earlier: Int, later: Int) {
+  claim if earlier <= later and after(program, later) is some(last) {
+    after(program, earlier) is some(first)
+      and first.steps <= last.steps
+      and (first.status is :running or last.status is not :running)
+  }
+
+  decreases max(later, 0)
+
+  if later > max(earlier, 0) { only_goes_on(program, earlier, later - 1) }
 }
 
 // These give the workspace's methods a form that a spec can call. To a proof, a panic gives none.
