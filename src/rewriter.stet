@@ -7,6 +7,8 @@ import ./program { Opening, Program }
 // What the rewriter adds to one edge. A fuel check comes before a counter.
 pub data Probe { charges_fuel: Bool, counter: Size? }
 
+pub fn Probe.is_empty(self) -> Bool { not @charges_fuel and @counter is none }
+
 // `probes` has an item for each edge, and `counted_edges` has each counter's edge.
 pub type Rewritten {
   pub readonly program: Program,
