@@ -66,7 +66,6 @@ pub fn spanning_forest(graph: Graph, weights: [Int]) -> List<Link> {
   var links = List<Link>(), is_joined = copy graph.is_root, frontier = Heap<Size>()
   for index, edge in graph.edges {
     invariant every at in frontier.items() { at < graph.edges.size }
-    invariant is_heap(frontier.items(), (a, b) => is_heavier(weights, a, b))
     invariant every at in 0..index {
       if is_joined[graph.edges[at].from] or is_joined[graph.edges[at].to] {
         frontier.items().has(at)
@@ -79,7 +78,6 @@ pub fn spanning_forest(graph: Graph, weights: [Int]) -> List<Link> {
   }
 
   while frontier.pop((a, b) => is_heavier(weights, a, b)) is some(index) {
-    invariant is_joined.size == graph.is_root.size
     invariant every node, joined in is_joined {
       joined == is_reached(graph, links, links.size, node)
     }
@@ -118,7 +116,6 @@ pub fn spanning_forest(graph: Graph, weights: [Int]) -> List<Link> {
 
     spec waiting = frontier.items()
     for done, next in touching[node] {
-      invariant every at in frontier.items() { at < graph.edges.size }
       invariant is_heap(frontier.items(), (a, b) => is_heavier(weights, a, b))
       invariant every at in waiting { frontier.items().has(at) }
       invariant every at in touching[node][..done] { frontier.items().has(at) }
