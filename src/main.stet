@@ -27,6 +27,9 @@ table Exit        | code: u8 {
   output_lost     | 4
 }
 
+// The machine's claims about output are about its calls of `show`, so none may go round that.
+claim before output_line(_) inside machine.show { not output_line called }
+
 fn main() -> u8 {
   options = cli.read<Options>("stepbudget") catch e { return cli.report(e) }
   bytes = io.reader_or_stdin(options.file?.path()).read_all() catch e {
@@ -60,12 +63,14 @@ fn run_and_report(
   print(report.rewritten_heading(rewritten))
   for line in listing.rewritten_lines(rewritten, lines) { print(report.quoted(line)) }
   print("\nOutput:")
-  run = machine.run(rewritten, budget, line => print(report.quoted(line)))
+  run = machine.run(rewritten, budget, line => print(output_line(line)))
   print("\nTimes that each line ran:")
   for row in report.count_rows(rewritten, run, lines) { print(row) }
   print("\n{report.verdict(run, budget)}")
   run.ending
 }
+
+fn output_line(text: Str) -> Text { report.quoted(text) }
 
 table exit_for(ending: Ending) -> Exit {
   :finished       => :finished
