@@ -8,9 +8,9 @@
 
 ## Rules that must always hold
 1. My program always stops. Every loop and every recursive cycle passes through a fuel check, and no run spends more than its budget.
-2. I'm stopped only when my budget is really used up.
+2. I'm stopped only when my budget is really used up. Only calls and turns of loops cost fuel, so a program that can end within its budget isn't stopped.
 3. The count beside each of my lines is the one that counting that line directly would give.
-4. Nothing that I write can read or change the added counters, or the fuel.
+4. Nothing that I write can read or change the added counters, or the fuel. My values and my output don't depend on them.
 5. Apart from being stopped, the rewritten program does just what mine does, and it's the program that I'm shown.
 6. A function has one counter, and one more for each condition (`if`, `else if` or `while`). It has an edge with no counter for each statement, conditions included. So at least half of its edges have none if it has a statement that isn't a condition, and most have none if it has two.
 

@@ -56,16 +56,24 @@ A program is a list of functions, and starts at `fn main()`. Each statement has 
 | Operators, loosest first | `or`; `and`; `not`; `==` `!=` `<` `<=` `>` `>=`; `+` `-`; `*` `/` `%`; `-x` |
 
 ## What's proved, and what isn't
-The proofs are about a program's flow graph, whatever its shape, and the machine that runs it:
-- Every call, and every cycle inside a function, passes through a fuel check (src/rewriter.stet).
-- Reading, rewriting and running a program always end, apart from waiting for input or output (src/main.stet).
-- A run spends no more than its budget, and no line runs more times than the budget. It's out of fuel only when the whole budget is spent (src/machine.stet).
-- The counts that are worked out equal those from counting each line as it starts, whether the run finishes or is stopped (src/machine.stet, src/meter.stet and src/recovery.stet).
-- No edge of the tree has a counter, and whatever the student's code does, each counter holds just how often its edge was taken (src/rewriter.stet and src/meter.stet).
+The proofs start from a program's flow graph, and cover the rewriter, the machine and the layout of the listing. Several compare a run with the *plain* program, which is the same graph run with no budget, probes or counters (src/plain.stet).
 
-The compiler's privacy rules keep student code from reading the counters or the fuel: they're kept in the meter, and the module that runs a line is never given it. The proofs assume that the graph is well formed, with every edge between two of its nodes, and that's checked on every run.
+**Proved**
+- Reading, rewriting and running a program always end, apart from waiting for input or output (src/main.stet). Every call, and every cycle inside a function, passes through a fuel check (src/rewriter.stet).
+- A run spends no more than its budget, and no line runs more times than the budget (src/machine.stet).
+- The fuel that's spent is just the number of calls and turns of loops. A run is only stopped when the whole budget is spent and it needs another of those, so a program that can end within its budget is never stopped (src/rewriter.stet and src/machine.stet).
+- Until it's stopped, a run does what the plain program does. It runs the same lines on the same values, prints the same output, and finishes or fails in the same way. So none of those depends on the fuel or the counters (src/machine.stet and src/main.stet).
+- Each count that's worked out is how often that line's code was run from its beginning, or for a `fn` line how often it was called, whether the run finishes or is stopped (src/machine.stet, src/meter.stet and src/recovery.stet).
+- Whatever the student's code does, each counter holds just how often its edge was taken (src/meter.stet).
+- A program has one counter for each function and each condition, and one edge without a counter for each statement (src/rewriter.stet).
+- Every fuel check and counter is on an edge that has a place in the source. The listing has the student's lines in order, and at each such place just that edge's check and counter (src/placement.stet and src/listing.stet).
 
-These are only tested, mostly on generated programs, against a separate interpreter that counts every line directly:
-- The source is read into the right graph, and computes the right values.
-- Only calls and turns of loops cost fuel, and a function with n conditions gets n + 1 counters.
-- The printed program is the one that runs, and each count is printed beside the right line.
+**Checked on every run.** The proofs rely on the graph's shape, which is checked once it's built (src/program.stet). For instance, every edge joins two nodes, only the way into a loop's body goes back, and each condition's block has a place for probes. A bug in the parser that broke the shape would make the command panic before it printed anything. Tests try every arrangement of statements in a function whose body has up to eight lines.
+
+**Only tested,** mostly on generated programs that use the whole language, against a separate interpreter that counts every line directly:
+- The source is read into the right graph: its edges, which lines are loops, and where in the text each edge's place is.
+- A line computes the right values. The plain program shares that code with the real run.
+- The numbers of counters hold for each function by itself.
+- The listing's rows are written as the right text. Run as it's written, that text gives the model's output and counts, and its own fuel checks stop it at the same line.
+- The command passes the right program and budget to the machine, prints each count beside the right line, and exits with the right code.
+- The command doesn't panic. The claims about results say nothing of a run that does.

@@ -37,7 +37,7 @@ test "of two `if`s in a loop, only one needs an `else` added" {
     == ["0>1 fuel count", "1>2 fuel", "2>3 count", "5>6 count", "5>1 count"]
 }
 
-// These are the cases that NOTES.md gives, in which most edges or most arms do have a counter.
+// Most edges or most arms do have a counter here, as NOTES.md's first question says.
 test "a function that's nearly all conditions saves few counters" {
   expect probes_in(`fn main() {;}`) == ["0>0 fuel count"]
   expect probes_in(`fn main() {;if true {;};}`) == ["0>1 fuel", "1>0 count", "1>0 count"]
