@@ -47,6 +47,10 @@ test "`and` and `or` skip their right side when the left one decides" {
   expect value_of("true and 1") fails Fault { .. }
 }
 
+test "the lowest number can be written" {
+  expect value_of("-9223372036854775808") == "-9223372036854775808"
+}
+
 test "a call comes after its arguments" {
   expect compiled("pair(x, 2)") == [:load(0), :push(:number(2)), :call(4)]
 }
