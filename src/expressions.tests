@@ -51,6 +51,16 @@ test "the lowest number can be written" {
   expect value_of("-9223372036854775808") == "-9223372036854775808"
 }
 
+test "a number is read exactly if it fits in 64 bits, and else refused" (drawn: Int, offset: i8) {
+  number = i128(each(drawn, Int.min_value(), Int.max_value())) + offset
+  written = "{number}".replace("-", each("-", "- "))
+  if Int.of(number) is none {
+    expect complaint(written).ends_with(": this is too large for a 64-bit number")
+  } else {
+    expect value_of(written) == "{number}"
+  }
+}
+
 test "a call comes after its arguments" {
   expect compiled("pair(x, 2)") == [:load(0), :push(:number(2)), :call(4)]
 }
