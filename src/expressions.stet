@@ -126,14 +126,14 @@ fn compile_operand(edit input: Scanner, names: Names, edit code: List<Op>) {
   if input.eat("(") {
     compile(edit input, names, edit code)
     if not input.eat_token(")") { fail input.error("expected `)`") }
+  } else if eat_literal(edit input) is some(value) {
+    code.push(:push(value))
   } else if input.eat("-") {
     compile_tighter_than(Level.product.tightness, edit input, names, edit code)
     code.push(:negate)
   } else if input.eat_keyword("not", name_chars) {
     compile_tighter_than(Level.both.tightness, edit input, names, edit code)
     code.push(:invert)
-  } else if eat_literal(edit input) is some(value) {
-    code.push(:push(value))
   } else {
     name = read_name(edit input, expected: "a value")
     if input.eat_token("(") {
@@ -154,13 +154,22 @@ fn eat_literal(edit input: Scanner) -> values.Value? {
     return :text(Frozen.of(text))
   }
 
-  if not digits.has(try input.peek_byte()) { return none }
-  word = input.eat_while(name_chars)
+  :number(try eat_number(edit input))
+}
+
+// A minus sign is read with its digits, since the lowest number's digits alone are too large.
+fn eat_number(edit input: Scanner) -> Int? {
+  var rest = copy input
+  sign = if rest.eat("-") { "-" } else { "" }
+  start = token_start(edit rest)
+  if not digits.has(try rest.peek_byte()) { return none }
+  word = rest.eat_while(name_chars)
   if not word.bytes.all(byte => digits.has(byte)) {
-    fail input.error_at(start, "a number has only digits")
+    fail rest.error_at(start, "a number has only digits")
   }
 
-  :number(word.to_int() else fail input.error_at(start, "this is too large for a 64-bit number"))
+  input = rest
+  "{sign}{word}".to_int() else fail input.error_at(start, "this is too large for a 64-bit number")
 }
 
 // Compiles a call whose name, at `start`, and `(` have been read.

@@ -83,5 +83,5 @@ test "a mistake is reported with its column" {
 test "an expression can be long, but not endlessly deep" {
   expect value_of("0" + " + 1".repeat(100_000)) == "100000"
   expect value_of("(".repeat(499) + "1" + ")".repeat(499)) == "1"
-  expect compiled(each("(", "-", "not ", "pair(").repeat(500) + "1") fails TooDeep {}
+  expect compiled(each("(", "-", "not ", "pair(").repeat(500) + "x") fails TooDeep {}
 }
