@@ -61,6 +61,30 @@ test "the report has the model's output, counts and ending" (seed: u64, budget: 
   })
 }
 
+// The made-up programs have short texts and small budgets, so they never get this far.
+test "a report keeps long output, large counts and the results of deep calls" with scenarios {
+  text = " wide ".repeat(2000)
+  source = """
+    fn sum(n) \{
+    if n == 0 \{
+    return 0
+    }
+    return n + sum(n - 1)
+    }
+    fn main() \{
+    print("{text}", sum(70000))
+    }
+    """
+  with_tool(() => {
+    ran = run_command("", input: source)
+    expect ran.exit_code == 0
+    expect ran.stdout.contains("\nOutput:\n  {text} 2450035000\n\n")
+    expect ran.stdout.contains("\n  70,001 ########## 2 | if n == 0 \{\n")
+    expect ran.stdout.contains("\n  70,000 ########## 5 | return n + sum(n - 1)\n")
+    expect ran.stdout.ends_with("\nFinished, using 70,002 of 1,000,000 steps.\n")
+  })
+}
+
 test "a mistake in the program exits with 1" with scenarios {
   with_tool(() => {
     expect run_command("", input: "fn main() \{\n$count[0] = 0\n}") == CommandResult {
