@@ -4,7 +4,8 @@
 - **What are "most branches"?** I read them as the edges of a function's flow graph, and only those outside a spanning tree get a counter (rule 6). That doesn't spare most of them in every function. One that holds only conditions has one more edge with a counter than without, so a `main` with only an empty `while true` has counters on two of its three. And if a branch means only one way out of an `if` or a `while`, half of them or one more have a counter, so both arms of a lone `if` do.
 - **Does a call that can't be recursive cost fuel?** I chose yes. Sixty functions that each call the next one twice have no cycle, and would still run for centuries.
 - **What is listed for a run that doesn't finish?** The spec promises nothing. I chose exact counts up to the stop, since that's when a student needs them most.
-- **Should memory have a limit of its own?** The spec gives none, so only fuel stops recursion. Each unfinished call holds about 24 bytes, and 16 more for each variable. Endless recursion on the default budget takes about 180 MB with ten variables, and 1.6 GB with a hundred. A smaller `--fuel` lowers that in proportion.
+- **Should memory have a limit of its own?** The spec gives none, so only fuel stops recursion. Each unfinished call holds about 24 bytes, and 16 more for each of its function's variables and each value that its line is waiting with. Endless recursion on the default budget takes about 180 MB with ten variables, and 1.6 GB with a hundred. A 4 KB `main` that runs `print(1, 1, …, main())` with 2,000 values would take 30 GB. A smaller `--fuel` lowers that in proportion. If memory runs out, the command exits with 102 or is killed, and the student gets no counts. The alternative is to end the run with an error and its counts once the unfinished calls hold some amount, which would also stop a few programs that fit their budget.
+- **Should output and time have limits of their own?** The spec gives none, and a step costs the same however much it does. On the default budget, an endless loop that prints a 1,000-character text writes 1 GB, and one with 1,000 lines runs for about 20 seconds. The alternatives are to cut the output short and say so, and to charge a step by its size, which would change rule 2.
 
 ## Rules that must always hold
 1. My program always stops. Every loop and every recursive cycle passes through a fuel check, and no run spends more than its budget.
@@ -24,5 +25,5 @@
 - Overflow, division by zero, a condition that isn't true or false, and a comparison of different kinds of value each end the run with an error.
 - Text has no escapes, and can only be stored, printed and tested for equality. `print` puts spaces between its values.
 - A function that returns no value gives `nothing`, which can be stored and printed, but not computed with.
-- An expression can nest 500 levels deep, counting parentheses, calls and operators that wait for their right side, so that reading it can't overflow the stack. Blocks can nest to any depth.
-- The student's text and output are indented in the report, and control characters other than tabs are shown as U+FFFD.
+- An expression can nest 499 levels deep, counting parentheses, calls and operators that wait for their right side, so that reading it can't overflow the stack. Blocks can nest to any depth.
+- The student's text and output are indented in the report, and these are shown as U+FFFD: control characters other than tabs, Unicode's line and paragraph separators, and marks that change the direction of text.

@@ -42,6 +42,9 @@ A run that's stopped gets its counts too, with `>` at the line where it stopped.
 | 2 | An option is wrong, or the program can't be read |
 | 3 | It ran out of fuel |
 | 4 | The report couldn't be written |
+| 102 | Memory ran out, so there are no counts |
+
+Fuel counts steps, and what a step costs grows with the program. A hostile one of 4 KB can ask for 30 GB of memory on the default budget. So to run programs that you don't trust, limit the command's memory, time and output too.
 
 ## The teaching language
 A program is a list of functions, and starts at `fn main()`. Each statement has a line to itself, and `#` starts a comment.
@@ -56,13 +59,13 @@ A program is a list of functions, and starts at `fn main()`. Each statement has 
 | Operators, loosest first | `or`; `and`; `not`; `==` `!=` `<` `<=` `>` `>=`; `+` `-`; `*` `/` `%`; `-x` |
 
 ## What's proved, and what isn't
-The proofs start from a program's flow graph, and cover the rewriter, the machine and the layout of the listing. Several compare a run with the *plain* program, which is the same graph run with no budget, probes or counters (src/plain.stet).
+The proofs start from a program's flow graph, and cover the rewriter, the machine and the layout of the listing. Several compare a run with the *plain* program, which is the same graph run with no budget, probes or counters (src/plain.stet). They all assume that memory doesn't run out.
 
 **Proved**
 - Reading, rewriting and running a program always end, apart from waiting for input or output (src/main.stet). Every call, and every cycle inside a function, passes through a fuel check (src/rewriter.stet).
 - A run spends no more than its budget, and no line runs more times than the budget (src/machine.stet).
 - The fuel that's spent is just the number of calls and turns of loops. A run is only stopped when the whole budget is spent and it needs another of those, so a program that can end within its budget is never stopped (src/rewriter.stet and src/machine.stet).
-- Until it's stopped, a run does what the plain program does. It runs the same lines on the same values, prints the same output, and finishes or fails in the same way. So none of those depends on the fuel or the counters (src/machine.stet and src/main.stet).
+- Until it's stopped, a run does what the plain program does. It runs the same lines on the same values, produces the same output, and finishes or fails in the same way. So none of those depends on the fuel or the counters (src/machine.stet and src/main.stet).
 - Each count that's worked out is how often that line's code was run from its beginning, or for a `fn` line how often it was called, whether the run finishes or is stopped (src/machine.stet, src/meter.stet and src/recovery.stet).
 - Whatever the student's code does, each counter holds just how often its edge was taken (src/meter.stet).
 - A program has one counter for each function and each condition, and one edge without a counter for each statement (src/rewriter.stet).
@@ -72,8 +75,8 @@ The proofs start from a program's flow graph, and cover the rewriter, the machin
 
 **Only tested,** mostly on generated programs that use the whole language, against a separate interpreter that counts every line directly:
 - The source is read into the right graph: its edges, which lines are loops, and where in the text each edge's place is.
-- A line computes the right values. The plain program shares that code with the real run.
+- A line computes the right values, and a call passes the right arguments and result. The plain program shares that code with the real run.
 - The numbers of counters hold for each function by itself.
 - The listing's rows are written as the right text. Run as it's written, that text gives the model's output and counts, and its own fuel checks stop it at the same line.
-- The command passes the right program and budget to the machine, prints each count beside the right line, and exits with the right code.
+- The command passes the right program and budget to the machine, prints all of the output that the run produces, prints each count beside the right line, and exits with the right code.
 - The command doesn't panic. The claims about results say nothing of a run that does.
