@@ -5,6 +5,7 @@ import ./model { Sample }
 const collatz: [u8] = embed "../examples/collatz.step"
 const collatz_report: [u8] = embed "../examples/collatz.out"
 const runaway: [u8] = embed "../examples/runaway.step"
+const no_room = "the unfinished calls need too much memory"
 
 fn with_tool(scene: fn()) {
   scenarios.run(main, autostart: false, files: [("collatz", collatz), ("runaway", runaway)], scene)
@@ -82,6 +83,81 @@ test "a report keeps long output, large counts and the results of deep calls" wi
     expect ran.stdout.contains("\n  70,001 ########## 2 | if n == 0 \{\n")
     expect ran.stdout.contains("\n  70,000 ########## 5 | return n + sum(n - 1)\n")
     expect ran.stdout.ends_with("\nFinished, using 70,002 of 1,000,000 steps.\n")
+  })
+}
+
+test "endless recursion ends with an error and its counts, unless fuel ends too" with scenarios {
+  line = "print({"1, ".repeat(99)}main())"
+  source = "fn main() \{\n  {line}\n}\n"
+  report = """
+    Rewritten program, with 1 fuel check and 1 counter:
+      fn main() \{
+        $fuel()
+        $count[0] += 1
+        {line}
+      }
+
+    Output:
+
+    Times that each line ran:
+      100,000 ########## 1 > fn main() \{
+      100,000 ########## 2 |   {line}
+                         3 | }
+    """
+  with_tool(() => {
+    expect run_command("", input: source) == CommandResult {
+      exit_code: 1,
+      stdout: "{report}\n\nError at line 1, after 100,000 of 1,000,000 steps: {no_room}.\n",
+    }
+
+    expect run_command("--fuel 100000", input: source) == CommandResult {
+      exit_code: 3,
+      stdout: "{report}\n\nOut of fuel at line 1, after 100,000 of 100,000 steps.\n",
+    }
+  })
+}
+
+// Each `sink` holds 13 places: its own, ten variables, and the `0` and the `1` that wait.
+test "a call holds places for its variables and for the values that wait on it" with scenarios {
+  source = """
+    fn sink(n, a, b, c, d, e, f, g) \{
+      if n < 0 \{
+        let p = 1
+        let q = 2
+      } else \{
+        let r = 3
+      }
+      return n > 0 and 0 < 1 + sink(n + 1, a, b, c, d, e, f, g)
+    }
+    fn main() \{
+      print("going down")
+      print(sink(1, 0, 0, 0, 0, 0, 0, 0))
+    }
+    """
+  ending = """
+    Output:
+      going down
+
+    Times that each line ran:
+      769,230 ##########  1 > fn sink(n, a, b, c, d, e, f, g) \{
+      769,230 ##########  2 |   if n < 0 \{
+            0             3 |     let p = 1
+            0             4 |     let q = 2
+                          5 |   } else \{
+      769,230 ##########  6 |     let r = 3
+                          7 |   }
+      769,230 ##########  8 |   return n > 0 and 0 < 1 + sink(n + 1, a, b, c, d, e, f, g)
+                          9 | }
+            1 #          10 | fn main() \{
+            1 #          11 |   print("going down")
+            1 #          12 |   print(sink(1, 0, 0, 0, 0, 0, 0, 0))
+                         13 | }
+
+    Error at line 1, after 769,231 of 1,000,000 steps: {no_room}.
+    """
+  with_tool(() => {
+    ran = run_command("", input: source)
+    expect ran.exit_code == 1 and ran.stdout.ends_with("\n\n{ending}\n")
   })
 }
 
