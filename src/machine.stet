@@ -34,6 +34,9 @@ pub fn run<E>(rewritten: Rewritten, budget: Size, print: fn(Str) fails E) -> Run
     }
   }
 
+  // Whatever the budget, no line runs while unfinished calls have piled up beyond the limit.
+  claim before Workspace.run(space, _) { space.fits_in(rewritten.program.max_places) }
+
   // However the run ends, each line's count is what counting it directly gives.
   claim if succeeds {
     result.counts.size == rewritten.program.nodes.size
@@ -64,6 +67,7 @@ fn run_to_end<E>(edit meter: Meter, print: fn(Str) fails E) -> Ending {
     is_next_line((old meter).rewritten.program, space, code)
   }
 
+  claim before Workspace.run(space, _) { space.fits_in((old meter).rewritten.program.max_places) }
   claim before show(text, _) { is_next_output((old meter).rewritten.program, text) }
   claim if succeeds {
     is_plain_ending(meter.rewritten.program, result, meter.spent, meter.started)

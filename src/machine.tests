@@ -59,10 +59,11 @@ test "variables that are named like the rewriter's are only variables" {
 }
 
 // Compares all that a student sees of a made-up program's run with the model's.
-fn compare_with_model(seed: u64, budget: Size) -> Ending {
+fn compare_with_model(seed: u64, budget: Size, max_places: Size = 10_000_000) -> Ending {
   sample = Sample.new(seed)
-  expected = sample.run(budget)
-  rewritten = rewriter.rewrite(parser.parse(sample.lines.map(line => line[..])))
+  expected = sample.run(budget, max_places)
+  parsed = parser.parse(sample.lines.map(line => line[..]))
+  rewritten = rewriter.rewrite(Program { ..parsed, max_places })
   var output = List<Text>()
   ran = run(rewritten, budget, line => output.push(line))
   var counts = List.filled(sample.lines.size, 0)
@@ -81,6 +82,12 @@ fn compare_with_model(seed: u64, budget: Size) -> Ending {
 
 test "a run matches a model that counts every line directly" (seed: u64, budget: u8) {
   _ = compare_with_model(seed, budget)
+}
+
+// A small budget often runs out at the same call as the places do.
+test "a run matches the model at every small limit on places" (seed: u64, budget: u8) {
+  fuel = each(budget, budget % 8)
+  for max_places in 0..40 { _ = compare_with_model(seed, fuel, max_places) }
 }
 
 test "the made-up programs end in every way" {

@@ -41,6 +41,7 @@ data Definition {
   parameters: List<Variable>,
   gives: Kind,
   line: Size = 0,
+  most_variables: Size = 0,
   body: List<Line> = [],
 }
 
@@ -114,6 +115,9 @@ fn Sample.statements(edit self, depth: Int, is_in_loop: Bool) -> List<Line> {
     body.push(Line { number, statement: @statement(depth, is_in_loop) })
   }
 
+  // A block's variables are all in scope at its end.
+  edit definition = @definitions[@function]
+  definition.most_variables = max(definition.most_variables, @scope.size)
   body
 }
 
@@ -280,10 +284,12 @@ fn Value.printed(self) -> Text {
 pub type Stop = no_fuel(line: Size) | error(line: Size)
 
 // `entries` counts how often each line's block was entered. An `if` with no `else` has an empty one
-// at its `}`.
+// at its `}`. `places` is how many the unfinished calls hold.
 pub data Tally {
   budget: Int,
+  max_places: Int,
   spent: Int = 0,
+  places: Int = 0,
   counts: List<Int>,
   entries: List<Int>,
   output: List<Text> = [],
@@ -293,9 +299,9 @@ pub data Tally {
 type Flow = onward | broke | continued | returned(Value)
 type Variables = Map<Text, Value>
 
-pub fn Sample.run(self, budget: Int) -> Tally {
+pub fn Sample.run(self, budget: Int, max_places: Int = 10_000_000) -> Tally {
   zeros = List.filled(@lines.size, 0)
-  var tally = Tally { budget, counts: zeros, entries: zeros }
+  var tally = Tally { budget, max_places, counts: zeros, entries: zeros }
   _ = tally.call(self, 0, []) catch stop {
     tally.stop = stop
     :nothing
@@ -312,11 +318,17 @@ fn Tally.charge(edit self, line: Size) {
 
 fn Tally.call(edit self, sample: Sample, function: Size, arguments: [Value]) -> Value {
   definition = sample.definitions[function]
+  held = 1 + definition.most_variables
+  if @spent == @budget { fail Stop.no_fuel(definition.line) }
+  if @places + held > @max_places { fail Stop.error(definition.line) }
+  @places += held
   @charge(definition.line)
   @counts[definition.line] += 1
   var variables = Map<Text, Value>()
   for at, parameter in definition.parameters { variables[parameter.name] = arguments[at] }
-  :returned(value) = @block(sample, definition.body, edit variables) else return :nothing
+  flow = @block(sample, definition.body, edit variables)
+  @places -= held
+  :returned(value) = flow else return :nothing
   value
 }
 
@@ -339,7 +351,7 @@ fn Tally.statement(edit self, sample: Sample, line: Line, edit variables: Variab
     }
     :evaluate(call) => _ = @value(sample, call, at, variables)
     :print(items) => {
-      printed = items.map(item => @value(sample, item, at, variables).printed())
+      printed = @values(sample, items, at, variables).map(value => value.printed())
       @output.push(printed.join(" "))
     }
     :leave_loop => return :broke
@@ -384,8 +396,7 @@ fn Tally.value(edit self, sample: Sample, of: Expression, at: Size, variables: V
   match of {
     :literal(value) => value
     :variable(name) => variables[name]
-    :call(function, arguments) =>
-      @call(sample, function, arguments.map(argument => @value(sample, argument, at, variables)))
+    :call(function, arguments) => @call(sample, function, @values(sample, arguments, at, variables))
     :prefix("-", operand) =>
       combine(:number(0), "-", @value(sample, operand, at, variables)) else fail Stop.error(at)
     :prefix(_, operand) => :truth(not @holds(sample, operand, at, variables))
@@ -393,12 +404,29 @@ fn Tally.value(edit self, sample: Sample, of: Expression, at: Size, variables: V
       :truth(@holds(sample, left, at, variables) and @holds(sample, right, at, variables))
     :infix(left, "or", right) =>
       :truth(@holds(sample, left, at, variables) or @holds(sample, right, at, variables))
-    :infix(left, operator, right) => combine(
-      @value(sample, left, at, variables),
-      operator,
-      @value(sample, right, at, variables),
-    ) else fail Stop.error(at)
+    :infix(left, operator, right) => {
+      sides = @values(sample, [left, right], at, variables)
+      combine(sides[0], operator, sides[1]) else fail Stop.error(at)
+    }
   }
+}
+
+// Each value holds a place while the later ones are worked out.
+fn Tally.values(
+  edit self,
+  sample: Sample,
+  items: [Expression],
+  at: Size,
+  variables: Variables,
+) -> List<Value> {
+  var values = List<Value>()
+  for item in items {
+    values.push(@value(sample, item, at, variables))
+    @places += 1
+  }
+
+  @places -= items.size
+  values
 }
 
 // Returns none for an error.

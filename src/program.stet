@@ -26,13 +26,15 @@ pub data Opening { site: Site, heat: Int }
 // A function's root node is its `fn` line.
 pub data Function { root: Size, parameter_count: Size, variable_count: Size }
 
-// Only an edge that enters a block has an opening.
+// Only an edge that enters a block has an opening. `max_places` is the language's limit on what the
+// unfinished calls hold, which only tests change.
 pub data Program {
   graph: Graph,
   nodes: List<Node>,
   openings: List<Opening?>,
   functions: List<Function>,
   main: Size,
+  max_places: Size = 10_000_000,
 }
   where nodes.size == graph.is_root.size,
     openings.size == graph.edges.size,

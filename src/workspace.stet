@@ -46,6 +46,12 @@ pub spec fn Workspace.has_calls(self, count: Int) -> Bool {
   @callers.size == count and every at in 1..@callers.size { @callers[at].resume_at > 0 }
 }
 
+// Whether the calls, and all the values below the innermost one's, fit in this many places, now and
+// after each return.
+pub spec fn Workspace.fits_in(self, places: Int) -> Bool {
+  @callers.size + @base <= places and every at, frame in @callers { at + frame.base <= places }
+}
+
 // Begins a call. Its arguments are on top of the stack, and become its first variables.
 pub fn Workspace.enter(edit self, parameter_count: Size, variable_count: Size) {
   claim @callers == old @callers + [Frame { base: old @base, resume_at: old @resume_at }]
