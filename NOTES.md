@@ -4,12 +4,11 @@
 - **What are "most branches"?** I read them as the edges of a function's flow graph, and only those outside a spanning tree get a counter (rule 6). That doesn't spare most of them in every function. One that holds only conditions has one more edge with a counter than without, so a `main` with only an empty `while true` has counters on two of its three. And if a branch means only one way out of an `if` or a `while`, half of them or one more have a counter, so both arms of a lone `if` do.
 - **Does a call that can't be recursive cost fuel?** I chose yes. Sixty functions that each call the next one twice have no cycle, and would still run for centuries.
 - **What is listed for a run that doesn't finish?** The spec promises nothing. I chose exact counts up to the stop, since that's when a student needs them most.
-- **Should memory have a limit of its own?** The spec gives none, so only fuel stops recursion. Each unfinished call holds about 24 bytes, and 16 more for each of its function's variables and each value that its line is waiting with. Endless recursion on the default budget takes about 180 MB with ten variables, and 1.6 GB with a hundred. A 4 KB `main` that runs `print(1, 1, …, main())` with 2,000 values would take 30 GB. A smaller `--fuel` lowers that in proportion. If memory runs out, the command exits with 102 or is killed, and the student gets no counts. The alternative is to end the run with an error and its counts once the unfinished calls hold some amount, which would also stop a few programs that fit their budget.
 - **Should output and time have limits of their own?** The spec gives none, and a step costs the same however much it does. On the default budget, an endless loop that prints a 1,000-character text writes 1 GB, and one with 1,000 lines runs for about 20 seconds. The alternatives are to cut the output short and say so, and to charge a step by its size, which would change rule 2.
 
 ## Rules that must always hold
 1. My program always stops. Every loop and every recursive cycle passes through a fuel check, and no run spends more than its budget.
-2. I'm stopped only when my budget is really used up. Only calls and turns of loops cost fuel, so a program that can end within its budget isn't stopped.
+2. I'm stopped only when my budget is really used up. Only calls and turns of loops cost fuel, so a program that can end within its budget isn't stopped. Going above the limit on places is my program's own error, like overflow.
 3. The count beside each of my lines is the one that counting that line directly would give.
 4. Nothing that I write can read or change the added counters, or the fuel. My values and my output don't depend on them.
 5. Apart from being stopped, the rewritten program does just what mine does, and it's the program that I'm shown.
@@ -18,6 +17,7 @@
 ## Other rules
 - A line's count is how often it started. A `fn` line counts calls, and an `if`, `else if` or `while` line counts tests of its condition. `}` and `} else {` have no count.
 - The call of `main` costs a step. A call that finds no fuel isn't counted, and the stop is reported at that function's `fn` line.
+- A call that would go above the limit on places (README.md) isn't made, isn't counted and costs no step. The run ends at that function's `fn` line with the error `the unfinished calls need too much memory`. If that call also finds no fuel, the run is out of fuel.
 - A variable lasts until its block closes, and can't reuse the name of one that's in scope. There are no global variables.
 - Names are ASCII letters, digits and `_`. A `$` outside a text or a comment is a mistake.
 - An unknown name or a wrong number of arguments is reported before anything runs. Only one such mistake is reported, on standard error.

@@ -44,7 +44,7 @@ A run that's stopped gets its counts too, with `>` at the line where it stopped.
 | 4 | The report couldn't be written |
 | 102 | Memory ran out, so there are no counts |
 
-Fuel counts steps, and what a step costs grows with the program. A hostile one of 4 KB can ask for 30 GB of memory on the default budget. So to run programs that you don't trust, limit the command's memory, time and output too.
+Fuel counts steps, and what a step costs grows with the program. So to run programs that you don't trust, limit the command's memory, time and output too.
 
 ## The teaching language
 A program is a list of functions, and starts at `fn main()`. Each statement has a line to itself, and `#` starts a comment.
@@ -57,6 +57,8 @@ A program is a list of functions, and starts at `fn main()`. Each statement has 
 | Loops | `while x < 9 {` … `}`, with `break` and `continue` |
 | Values | 64-bit whole numbers, `true`, `false` and `"text"` |
 | Operators, loosest first | `or`; `and`; `not`; `==` `!=` `<` `<=` `>` `>=`; `+` `-`; `*` `/` `%`; `-x` |
+
+Unfinished calls hold at most 10,000,000 *places* in all, and a call that would go above that ends the run with an error. A call holds one place, plus the most variables that its function can have in scope at once, parameters included. A value that waits while a call runs holds one too: an earlier argument of a call or a `print`, or the left side of an operator other than `and` and `or`. A call's own arguments count only as its parameters.
 
 ## What's proved, and what isn't
 The proofs start from a program's flow graph, and cover the rewriter, the machine and the layout of the listing. Several compare a run with the *plain* program, which is the same graph run with no budget, probes or counters (src/plain.stet). They all assume that memory doesn't run out.

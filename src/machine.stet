@@ -6,7 +6,11 @@ import ./program { Program }
 import ./rewriter { Rewritten }
 import ./workspace { Op, Outcome, Workspace }
 
-pub type Ending = finished | out_of_fuel(line: Size) | fault(line: Size, message: Text)
+pub type Ending =
+  | finished
+  | out_of_fuel(line: Size)
+  | out_of_places(line: Size)
+  | fault(line: Size, message: Text)
 
 // `counts` says how often each node's line started. `started` is the direct record that only proofs
 // have, with a node for each time that its line started.
@@ -15,6 +19,7 @@ pub data Run { ending: Ending, spent: Size, counts: List<Int>, started: ProofOnl
 pub fn run<E>(rewritten: Rewritten, budget: Size, print: fn(Str) fails E) -> Run {
   claim if succeeds { result.spent <= budget }
   claim if succeeds and result.ending is :out_of_fuel(_) { result.spent == budget }
+  claim if succeeds and result.ending is :out_of_places(_) { result.spent < budget }
 
   // The workspace runs just the code that the plain program would, with just the same values, and
   // the output is the same too. So none of that depends on the fuel or the counters.
@@ -63,6 +68,7 @@ fn run_to_end<E>(edit meter: Meter, print: fn(Str) fails E) -> Ending {
   proved require meter.spent == 0 and meter.calls.is_empty() and meter.started.is_empty()
   claim meter.budget == old meter.budget and identical(meter.rewritten, old meter.rewritten)
   claim if succeeds and result is :out_of_fuel(_) { meter.spent == meter.budget }
+  claim if succeeds and result is :out_of_places(_) { meter.spent < meter.budget }
   claim before Workspace.run(space, code) {
     is_next_line((old meter).rewritten.program, space, code)
   }
@@ -83,7 +89,7 @@ fn run_to_end<E>(edit meter: Meter, print: fn(Str) fails E) -> Ending {
       and state.outcome == outcome
       and state.output.size == show.calls.size + (if outcome is :printed(_) { 1 } else { 0 })
       and if outcome is :printed(text) { state.output[show.calls.size] == text }
-    invariant space.has_calls(meter.calls.size)
+    invariant space.has_calls(meter.calls.size) and space.fits_in(program.max_places)
     invariant if meter.calls.is_empty() {
       outcome is :call(_)
     } else {
@@ -97,6 +103,12 @@ fn run_to_end<E>(edit meter: Meter, print: fn(Str) fails E) -> Ending {
       :call(index) => {
         function = program.functions[index]
         space.enter(function.parameter_count, function.variable_count)
+
+        // A call that doesn't fit is neither charged nor counted. With no fuel, the meter stops it.
+        if space.places() > program.max_places and meter.spent < meter.budget {
+          return :out_of_places(program.nodes[function.root].line)
+        }
+
         meter.call(index)
       }
       :printed(text) => {
@@ -159,15 +171,16 @@ spec fn is_next_output(program: Program, text: Str) -> Bool {
     and state.output[show.calls.size] == text
 }
 
-// The round that finishes a program runs no code.
+// The round that finishes a program, or refuses a call, runs no code.
 spec fn is_plain_ending(program: Program, ending: Ending, spent: Int, started: [Size]) -> Bool {
-  rounds = Workspace.run.calls.size + (if ending is :finished { 1 } else { 0 })
+  rounds = Workspace.run.calls.size + (if ending is :finished | :out_of_places(_) { 1 } else { 0 })
   plain.after(program, rounds) is some(state)
     and state.steps == spent
     and state.started == started
     and state.output.size == show.calls.size
     and match ending {
       :finished => state.status is :finished
+      :out_of_places(line) => state.status == :out_of_places(line)
       :fault(line, message) => state.status == :fault(line, message)
       :out_of_fuel(line) => plain.next_step(program, state) == line
     }

@@ -71,7 +71,7 @@ fn compare_with_model(seed: u64, budget: Size, max_places: Size = 10_000_000) ->
   stop: model.Stop? = match ran.ending {
     :finished => none
     :out_of_fuel(line) => :no_fuel(line)
-    :fault(line, _) => :error(line)
+    :out_of_places(line) | :fault(line, _) => :error(line)
   }
 
   expect stop == expected.stop and ran.spent == expected.spent
@@ -95,6 +95,9 @@ test "the made-up programs end in every way" {
   expect endings.count(ending => ending is :finished) > 300
   expect endings.count(ending => ending is :out_of_fuel(_)) > 100
   expect endings.count(ending => ending is :fault(_, _)) > 10
+
+  cramped = List.filled_by(1000, seed => compare_with_model(u64(seed), 200, max_places: 12))
+  expect cramped.count(ending => ending is :out_of_places(_)) > 50
 }
 
 // These are the programs that the test above compares, and only the lines that really run count.

@@ -73,9 +73,10 @@ fn run_and_report(
 fn output_line(text: Str) -> Text { report.quoted(text) }
 
 table exit_for(ending: Ending) -> Exit {
-  :finished       => :finished
-  :out_of_fuel(_) => :out_of_fuel
-  :fault(_, _)    => :student_mistake
+  :finished         => :finished
+  :out_of_fuel(_)   => :out_of_fuel
+  :out_of_places(_) => :student_mistake
+  :fault(_, _)      => :student_mistake
 }
 
 fn give_up(exit: Exit, message: Str) -> u8 {

@@ -3,7 +3,7 @@
 import ./program { Node, Program }
 import ./workspace { Op, Outcome, Workspace }
 
-pub type Status = running | finished | fault(line: Size, message: Text)
+pub type Status = running | finished | out_of_places(line: Size) | fault(line: Size, message: Text)
 
 // `steps` counts the calls and the turns of loops. `started` gets a function's root when it's
 // called, and any other node when the workspace runs that node's code from its beginning.
@@ -34,7 +34,19 @@ pub spec fn after(program: Program, rounds: Int) -> State? {
 
   state = try after(program, rounds - 1)
   if state.status is not :running { return state }
+  if refused_call(program, state) is some(line) {
+    return State { ..state, status: :out_of_places(line) }
+  }
+
   worked(program, try moved(program, state))
+}
+
+// If the program's next move is a call that would go above the limit, this is that function's line.
+pub spec fn refused_call(program: Program, state: State) -> Size? {
+  :call(index) = state.outcome else return none
+  function = try program.functions.get(index)
+  space = try entered(state.space, function.parameter_count, function.variable_count)
+  if space.places() > program.max_places { program.nodes[function.root].line } else { none }
 }
 
 // If the program's next move is a call or a turn of a loop, this is that function's or loop's line.
@@ -100,9 +112,11 @@ spec fn worked(program: Program, state: State) -> State? {
 }
 
 // Whether the program has finished or made a mistake by then, with at most `budget` calls and
-// turns.
+// turns. A call that's refused costs no step, but it has to find one left.
 pub spec fn ends_within(program: Program, rounds: Int, budget: Int) -> Bool {
-  after(program, rounds) is some(state) and state.status is not :running and state.steps <= budget
+  after(program, rounds) is some(state)
+    and state.status is not :running
+    and state.steps + (if state.status is :out_of_places(_) { 1 } else { 0 }) <= budget
 }
 
 // A run is only stopped just before a step, with its whole budget spent (machine.run). So a program
@@ -122,7 +136,7 @@ proof fn only_goes_on(program: Program, earlier: Int, later: Int) {
   claim if earlier <= later and after(program, later) is some(last) {
     after(program, earlier) is some(first)
       and first.steps <= last.steps
-      and (first.status is :running or last.status is not :running)
+      and (first.status is :running or last.status == first.status)
   }
 
   decreases max(later, 0)

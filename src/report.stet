@@ -50,7 +50,7 @@ fn bar_size(count: Int, most: Int) -> Int {
 fn stopping_line(ending: Ending) -> Size? {
   match ending {
     :finished => none
-    :out_of_fuel(line) | :fault(line, _) => line
+    :out_of_fuel(line) | :out_of_places(line) | :fault(line, _) => line
   }
 }
 
@@ -59,6 +59,8 @@ pub fn verdict(run: Run, budget: Size) -> Text {
   match run.ending {
     :finished => "Finished, using {used}."
     :out_of_fuel(line) => "Out of fuel at line {line + 1}, after {used}."
+    :out_of_places(line) =>
+      "Error at line {line + 1}, after {used}: the unfinished calls need too much memory."
     :fault(line, message) => "Error at line {line + 1}, after {used}: {message}."
   }
 }

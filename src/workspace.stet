@@ -46,6 +46,9 @@ pub spec fn Workspace.has_calls(self, count: Int) -> Bool {
   @callers.size == count and every at in 1..@callers.size { @callers[at].resume_at > 0 }
 }
 
+// Each unfinished call holds a place, and so does each of its variables and each value that waits.
+pub fn Workspace.places(self) -> Int { @callers.size + @stack.size }
+
 // Whether the calls, and all the values below the innermost one's, fit in this many places, now and
 // after each return.
 pub spec fn Workspace.fits_in(self, places: Int) -> Bool {
@@ -55,7 +58,7 @@ pub spec fn Workspace.fits_in(self, places: Int) -> Bool {
 // Begins a call. Its arguments are on top of the stack, and become its first variables.
 pub fn Workspace.enter(edit self, parameter_count: Size, variable_count: Size) {
   claim @callers == old @callers + [Frame { base: old @base, resume_at: old @resume_at }]
-  claim not @is_mid_line()
+  claim not @is_mid_line() and @base <= @stack.size
 
   @callers.push(Frame { base: @base, resume_at: @resume_at })
   @base = @stack.size - parameter_count
@@ -77,7 +80,7 @@ pub fn Workspace.leave(edit self) {
 // Runs a line's code from its start, or from just after the call that it was waiting for.
 pub fn Workspace.run(edit self, code: [Op]) -> Outcome {
   claim terminates
-  claim @callers == old @callers
+  claim @callers == old @callers and @base == old @base
   claim if succeeds { @is_mid_line() == (result is :call(_)) }
 
   var at: Int = replace(edit @resume_at, 0)
