@@ -161,6 +161,67 @@ test "a call holds places for its variables and for the values that wait on it" 
   })
 }
 
+test "an endless loop's output is cut short, and the loop runs on" with scenarios {
+  source = """
+    fn main() \{
+      let n = 8
+      while true \{
+        print("n is", n)
+        n = n + 1
+      }
+    }
+    """
+  ending = """
+    Output:
+      n is 8
+      n is 9
+      n is 10
+    Lines left out: 1,996 (see --output)
+
+    Times that each line ran:
+          1 #          1 | fn main() \{
+          1 #          2 |   let n = 8
+      2,000 ########## 3 >   while true \{
+      1,999 ########## 4 |     print("n is", n)
+      1,999 ########## 5 |     n = n + 1
+                       6 |   }
+                       7 | }
+
+    Out of fuel at line 3, after 2,000 of 2,000 steps.
+    """
+  with_tool(() => {
+    ran = run_command("--fuel 2000 --output 22", input: source)
+    expect ran.exit_code == 3 and ran.stdout.ends_with("\n\n{ending}\n")
+  })
+}
+
+test "once a line's bytes don't fit, even a shorter one is left out" with scenarios {
+  source = "fn main() \{\n  print(\"é\")\n  print()\n  print(\"éé\")\n  print(1)\n}\n"
+  with_tool(() => {
+    ran = run_command("--output 8", input: source)
+    expect ran.exit_code == 0
+    expect ran.stdout.contains("\nOutput:\n  é\n\nLines left out: 2 (see --output)\n\nTimes ")
+  })
+}
+
+// The long line takes just 100,000 bytes, so it would fit by itself.
+test "the default limit counts the lines that came before" with scenarios {
+  source = """
+    fn main() \{
+      let s = "{"x".repeat(499)}"
+      print("start")
+      print({"s, ".repeat(199)}s)
+      print(1 / 0)
+    }
+    """
+  with_tool(() => {
+    ran = run_command("", input: source)
+    expect ran.exit_code == 1
+    expect ran.stdout.contains("\nOutput:\n  start\nLines left out: 1 (see --output)\n\nTimes ")
+    expect ran.stdout.ends_with("Error at line 5, after 1 of 1,000,000 steps: division by zero.\n")
+  })
+}
+
 test "a mistake in the program exits with 1" with scenarios {
   with_tool(() => {
     expect run_command("", input: "fn main() \{\n$count[0] = 0\n}") == CommandResult {

@@ -1,5 +1,5 @@
 #!/bin/sh
-# Runs programs of 200,000 lines or more, each large in a different way, through $PROGRAM.
+# Runs programs of 250 KB or more, each large in a different way, through $PROGRAM.
 set -eu
 
 # Runs the program that an awk script writes, and checks the report's last line.
@@ -36,3 +36,12 @@ expect_steps 1 '
   print "fn main() {\nif false {"
   for (i = 0; i < n; i++) print "print(1)\n} else if false {"
   print "}\n}"'
+
+# One line of 5 GB
+expect_steps 1 '
+  printf "fn main() {\nlet s = \""
+  for (i = 0; i < n; i++) printf "x"
+  printf "\"\nprint(s"
+  for (i = 1; i < n / 2; i++) printf ", s"
+  print ")\n}"'
+grep -q '^Lines left out: 1 (see --output)$' out
