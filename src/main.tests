@@ -62,6 +62,43 @@ test "the report has the model's output, counts and ending" (seed: u64, budget: 
   })
 }
 
+// The lines of the report's output section, for a program that printed these.
+fn cut_short(printed: [Text], limit: Int) -> List<Text> {
+  var shown = copy printed
+  while shown.sum(line => line.size + 1) > limit { _ = shown.pop() }
+  missing = printed.size - shown.size
+  var section = shown.map(line => if line.is_empty() { "" } else { "  {line}" })
+  if missing > 0 {
+    section.push("Lines left out: {missing.with_commas()} (see --output)")
+  }
+
+  section
+}
+
+test "a limit on output keeps the lines that fit, and changes nothing else" (
+  seed: u64,
+  budget: u8,
+  line_count: u8,
+) with scenarios {
+  sample = Sample.new(seed)
+  printed = sample.run(budget).output
+
+  // The limits are all near the end of some line.
+  edge = printed.first_items(line_count % (printed.size + 1)).sum(line => line.size + 1)
+  source = sample.lines.join("\n")
+  with_tool(() => {
+    whole = run_command("--fuel {budget} --output 1000000000", input: source)
+    (head, some(rest)) =
+      whole.stdout.cut_text("\nOutput:\n") else panic("there's no output section")
+    (_, some(tail)) = rest.cut_text("\nTimes that") else panic("there are no counts")
+    for limit in max(edge - 1, 0)..=edge + 1 {
+      section = cut_short(printed, limit).map(line => "{line}\n").join("")
+      expect run_command("--fuel {budget} --output {limit}", input: source)
+        == CommandResult { ..whole, stdout: "{head}\nOutput:\n{section}\nTimes that{tail}" }
+    }
+  })
+}
+
 // The made-up programs have short texts and small budgets, so they never get this far.
 test "a report keeps long output, large counts and the results of deep calls" with scenarios {
   text = " wide ".repeat(2000)
