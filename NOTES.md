@@ -4,15 +4,16 @@
 - **What are "most branches"?** I read them as the edges of a function's flow graph, and only those outside a spanning tree get a counter (rule 6). That doesn't spare most of them in every function. One that holds only conditions has one more edge with a counter than without, so a `main` with only an empty `while true` has counters on two of its three. And if a branch means only one way out of an `if` or a `while`, half of them or one more have a counter, so both arms of a lone `if` do.
 - **Does a call that can't be recursive cost fuel?** I chose yes. Sixty functions that each call the next one twice have no cycle, and would still run for centuries.
 - **What is listed for a run that doesn't finish?** The spec promises nothing. I chose exact counts up to the stop, since that's when a student needs them most.
-- **Should output and time have limits of their own?** The spec gives none, and a step costs the same however much it does. On the default budget, an endless loop that prints a 1,000-character text writes 1 GB, and one with 1,000 lines runs for about 20 seconds. The alternatives are to cut the output short and say so, and to charge a step by its size, which would change rule 2.
 
 ## Rules that must always hold
 1. My program always stops. Every loop and every recursive cycle passes through a fuel check, and no run spends more than its budget.
 2. I'm stopped only when my budget is really used up. Only calls and turns of loops cost fuel, so a program that can end within its budget isn't stopped. Going above the limit on places is my program's own error, like overflow.
-3. The count beside each of my lines is the one that counting that line directly would give.
+3. The count beside each of my lines is the one that counting that line directly would give, whichever limit I reach.
 4. Nothing that I write can read or change the added counters, or the fuel. My values and my output don't depend on them.
 5. Apart from being stopped, the rewritten program does just what mine does, and it's the program that I'm shown.
 6. A function has one counter, and one more for each condition (`if`, `else if` or `while`). It has an edge with no counter for each statement, conditions included. So at least half of its edges have none if it has a statement that isn't a condition, and most have none if it has two.
+7. The output that I'm shown is the start of what my program printed, within the limit, and I'm told exactly how many lines are missing. My counts, steps, ending and exit code don't depend on that limit.
+8. With the default `--output`, no program of up to 1 MB makes the command take more than 1 GB of memory, whatever its fuel.
 
 ## Other rules
 - A line's count is how often it started. A `fn` line counts calls, and an `if`, `else if` or `while` line counts tests of its condition. `}` and `} else {` have no count.
@@ -26,4 +27,5 @@
 - Text has no escapes, and can only be stored, printed and tested for equality. `print` puts spaces between its values.
 - A function that returns no value gives `nothing`, which can be stored and printed, but not computed with.
 - An expression can nest 499 levels deep, counting parentheses, calls and operators that wait for their right side, so that reading it can't overflow the stack. Blocks can nest to any depth.
+- A printed line is measured for `--output` as the student printed it, before the report indents it or replaces any characters.
 - The student's text and output are indented in the report, and these are shown as U+FFFD: control characters other than tabs, Unicode's line and paragraph separators, and marks that change the direction of text.

@@ -9,6 +9,8 @@ It rewrites a program with a fuel check at the top of each function and loop, an
 
 With no file, it reads standard input. A call costs one step of fuel, and so does a turn of a loop. The budget is 1,000,000 steps unless `--fuel` gives another.
 
+At most 100,000 bytes of the program's output are shown, unless `--output` gives another limit. A line takes its UTF-8 bytes, plus one. The first line that doesn't fit is left out, with every later one, and the output then ends with a line such as `Lines left out: 1,996 (see --output)`. The program runs on just the same.
+
 The first example prints [examples/collatz.out](examples/collatz.out). Its loop is rewritten with two counters,
 
     while n != 1 {
@@ -44,7 +46,7 @@ A run that's stopped gets its counts too, with `>` at the line where it stopped.
 | 4 | The report couldn't be written |
 | 102 | Memory ran out, so there are no counts |
 
-Fuel counts steps, and what a step costs grows with the program. So to run programs that you don't trust, limit the command's memory, time and output too.
+With the default `--output`, a program of up to 1 MB takes less than 1 GB of memory, whatever its fuel. A line that's shown is held whole, so a far higher `--output` can take more. A step costs the same however long it takes, and time has no limit of its own. So to run programs that you don't trust, limit the command's time yourself.
 
 ## The teaching language
 A program is a list of functions, and starts at `fn main()`. Each statement has a line to itself, and `#` starts a comment.

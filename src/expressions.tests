@@ -18,8 +18,8 @@ fn value_of(text: Str) -> Text {
   var space = Workspace.new()
   space.enter(0, 1)
   _ = space.run([:push(:number(10)), :store(0)])
-  :printed(value) = space.run(compiled(text) + [:print(1)]) else panic("it made a call")
-  value
+  :printed(line) = space.run(compiled(text) + [:print(1)]) else panic("it made a call")
+  line.text()
 }
 
 fn complaint(text: Str) -> Text {

@@ -96,7 +96,8 @@ fn compare_listing_with_model(seed: u64, budget: Size) -> Stop? {
   var output = List<Text>(), spent = 0
   rewritten = rewriter.rewrite(parser.parse(source.map(line => line[..])))
   stop: Stop? = {
-    ran = machine.run(rewritten, budget + 100, line => {
+    ran = machine.run(rewritten, budget + 100, printed => {
+      line = printed.text()
       if line.starts_with("$fuel") {
         if spent == budget { fail Stop.no_fuel(block_of[line]) }
         spent += 1

@@ -1,6 +1,7 @@
 // Runs a rewritten program. The meter says which line is next, and the workspace runs that line.
 // All that passes between them is which function is called and whether a condition held.
 import ./meter { Meter }
+import ./output { Line }
 import ./plain { State }
 import ./program { Program }
 import ./rewriter { Rewritten }
@@ -16,7 +17,7 @@ pub type Ending =
 // have, with a node for each time that its line started.
 pub data Run { ending: Ending, spent: Size, counts: List<Int>, started: ProofOnly<List<Size>> }
 
-pub fn run<E>(rewritten: Rewritten, budget: Size, print: fn(Str) fails E) -> Run {
+pub fn run<E>(rewritten: Rewritten, budget: Size, print: fn(Line) fails E) -> Run {
   claim if succeeds { result.spent <= budget }
   claim if succeeds and result.ending is :out_of_fuel(_) { result.spent == budget }
   claim if succeeds and result.ending is :out_of_places(_) { result.spent < budget }
@@ -24,7 +25,7 @@ pub fn run<E>(rewritten: Rewritten, budget: Size, print: fn(Str) fails E) -> Run
   // The workspace runs just the code that the plain program would, with just the same values, and
   // the output is the same too. So none of that depends on the fuel or the counters.
   claim before Workspace.run(space, code) { is_next_line(rewritten.program, space, code) }
-  claim before show(text, _) { is_next_output(rewritten.program, text) }
+  claim before show(printed, _) { is_next_output(rewritten.program, printed) }
 
   // It ends as the plain program does, or else just before one of its calls or turns. By then that
   // has made `spent` of those, started the same lines and printed nothing more.
@@ -64,7 +65,7 @@ pub fn run<E>(rewritten: Rewritten, budget: Size, print: fn(Str) fails E) -> Run
   Run { ending, spent: meter.spent, counts: meter.counts(), started: meter.started }
 }
 
-fn run_to_end<E>(edit meter: Meter, print: fn(Str) fails E) -> Ending {
+fn run_to_end<E>(edit meter: Meter, print: fn(Line) fails E) -> Ending {
   proved require meter.spent == 0 and meter.calls.is_empty() and meter.started.is_empty()
   claim meter.budget == old meter.budget and identical(meter.rewritten, old meter.rewritten)
   claim if succeeds and result is :out_of_fuel(_) { meter.spent == meter.budget }
@@ -74,7 +75,7 @@ fn run_to_end<E>(edit meter: Meter, print: fn(Str) fails E) -> Ending {
   }
 
   claim before Workspace.run(space, _) { space.fits_in((old meter).rewritten.program.max_places) }
-  claim before show(text, _) { is_next_output((old meter).rewritten.program, text) }
+  claim before show(printed, _) { is_next_output((old meter).rewritten.program, printed) }
   claim if succeeds {
     is_plain_ending(meter.rewritten.program, result, meter.spent, meter.started)
   }
@@ -86,9 +87,9 @@ fn run_to_end<E>(edit meter: Meter, print: fn(Str) fails E) -> Ending {
     invariant plain_state(program) is some(state)
       and keeps_pace(state, meter, space)
       and state.started == meter.started
-      and state.outcome == outcome
+      and identical(state.outcome, outcome)
       and state.output.size == show.calls.size + (if outcome is :printed(_) { 1 } else { 0 })
-      and if outcome is :printed(text) { state.output[show.calls.size] == text }
+      and if outcome is :printed(printed) { identical(state.output[show.calls.size], printed) }
     invariant space.has_calls(meter.calls.size) and space.fits_in(program.max_places)
     invariant if meter.calls.is_empty() {
       outcome is :call(_)
@@ -106,13 +107,15 @@ fn run_to_end<E>(edit meter: Meter, print: fn(Str) fails E) -> Ending {
 
         // A call that doesn't fit is neither charged nor counted. With no fuel, the meter stops it.
         if space.places() > program.max_places and meter.spent < meter.budget {
-          return :out_of_places(program.nodes[function.root].line)
+          line = program.nodes[function.root].line
+          prove is_plain_ending(program, :out_of_places(line), meter.spent, meter.started)
+          return :out_of_places(line)
         }
 
         meter.call(index)
       }
-      :printed(text) => {
-        show(text, print)
+      :printed(printed) => {
+        show(printed, print)
         meter.advance(condition_failed: false)
       }
       :done => meter.advance(condition_failed: false)
@@ -136,15 +139,23 @@ fn run_to_end<E>(edit meter: Meter, print: fn(Str) fails E) -> Ending {
           next.started[..]
         }
 
+    prove plain_state(program) is some(state) and plain.refused_call(program, state) is none
     prove space.has_calls(meter.calls.size)
 
-    node = meter.current() else return :finished
-    outcome = space.run(node.code) catch fault { return :fault(node.line, fault.message) }
+    node = meter.current() else {
+      prove is_plain_ending(program, :finished, meter.spent, meter.started)
+      return :finished
+    }
+
+    outcome = space.run(node.code) catch fault {
+      prove is_plain_ending(program, :fault(node.line, fault.message), meter.spent, meter.started)
+      return :fault(node.line, fault.message)
+    }
   }
 }
 
 // A claim can name this function's calls, but not a parameter's, so all output goes through here.
-fn show<E>(text: Str, print: fn(Str) fails E) { print(text) }
+fn show<E>(printed: Line, print: fn(Line) fails E) { print(printed) }
 
 // Where the plain program is, once it has run code as many times as the real workspace has.
 spec fn plain_state(program: Program) -> State? { plain.after(program, Workspace.run.calls.size) }
@@ -165,10 +176,10 @@ spec fn is_next_line(program: Program, space: Workspace, code: [Op]) -> Bool {
     and identical(code, node.code[..])
 }
 
-spec fn is_next_output(program: Program, text: Str) -> Bool {
+spec fn is_next_output(program: Program, printed: Line) -> Bool {
   plain_state(program) is some(state)
     and state.output.size == show.calls.size + 1
-    and state.output[show.calls.size] == text
+    and identical(state.output[show.calls.size], printed)
 }
 
 // The round that finishes a program, or refuses a call, runs no code.

@@ -7,7 +7,11 @@ data Seen { ending: Ending, spent: Size, counts: List<Int>, output: Text = "" }
 fn run_source(source: Str, budget: Size) -> Seen {
   text = source.replace(";", "\n")
   var output = ""
-  ran = run(rewriter.rewrite(parser.parse(text.lines())), budget, line => output.add("{line}\n"))
+  ran = run(
+    rewriter.rewrite(parser.parse(text.lines())),
+    budget,
+    line => output.add("{line.text()}\n"),
+  )
   Seen { ending: ran.ending, spent: ran.spent, counts: ran.counts, output }
 }
 
@@ -65,7 +69,7 @@ fn compare_with_model(seed: u64, budget: Size, max_places: Size = 10_000_000) ->
   parsed = parser.parse(sample.lines.map(line => line[..]))
   rewritten = rewriter.rewrite(Program { ..parsed, max_places })
   var output = List<Text>()
-  ran = run(rewritten, budget, line => output.push(line))
+  ran = run(rewritten, budget, line => output.push(line.text()))
   var counts = List.filled(sample.lines.size, 0)
   for index, node in rewritten.program.nodes { counts[node.line] = ran.counts[index] }
   stop: model.Stop? = match ran.ending {

@@ -287,11 +287,23 @@ test "a wrong option or an unreadable program exits with 2" with scenarios {
     expect run_command("x")
       == CommandResult { exit_code: 2, stderr: "stepbudget: \"x\": no such file or folder\n" }
     expect run_command("collatz --fuel -1").exit_code == 2
+    refused = run_command("--output -1", input: "fn main() \{\n}\n")
+    expect refused.exit_code == 2 and refused.stdout == "" and refused.stderr.contains("--output")
     expect run_command("--help").stdout.contains("--fuel STEPS")
 
     scenarios.write_file("latin1", [u8(0xe9)])
     expect run_command("latin1")
       == CommandResult { exit_code: 2, stderr: "stepbudget: the program isn't UTF-8 text\n" }
+  })
+}
+
+test "--output takes and refuses the same values as --fuel" with scenarios {
+  value = each("0", "+7", "-1", "1.5", "1k", "72057594037927936", "72057594037927937", "")
+  with_tool(() => {
+    fuel = run_command("collatz --fuel {value}")
+    ran = run_command("collatz --output {value}")
+    expect (ran.exit_code == 2) == (fuel.exit_code == 2)
+    expect ran.stderr == fuel.stderr.replace("--fuel", "--output").replace("STEPS", "BYTES")
   })
 }
 

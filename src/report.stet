@@ -25,6 +25,9 @@ fn safe_to_show(text: Str) -> Text {
   shown
 }
 
+// This isn't indented, so no line of a student's output can pass for it.
+pub fn lines_left_out(count: Int) -> Text { "Lines left out: {count.with_commas()} (see --output)" }
+
 // Lists each line of the source with its count, and a bar that compares it with the busiest line.
 pub fn count_rows(rewritten: Rewritten, run: Run, lines: [Str]) -> List<Text> {
   var counts = List<Int?>.filled(lines.size, none)

@@ -30,12 +30,23 @@ pub table Operator | symbol: Str | level: Level {
   remainder        | "%"         | :product
 }
 
-pub fn Value.printed(self) -> Text {
+pub fn Value.print_to(self, edit line: Text) {
+  claim line.size == (old line).size + @printed_size()
+
   match self {
-    :number(number) => "{number}"
-    :truth(truth) => "{truth}"
-    :text(text) => text.value
-    :nothing => "nothing"
+    :number(number) => line.add("{number}")
+    :truth(truth) => line.add("{truth}")
+    :text(text) => line.add(text)
+    :nothing => line.add("nothing")
+  }
+}
+
+pub fn Value.printed_size(self) -> Size {
+  match self {
+    :number(number) => "{number}".size
+    :truth(truth) => "{truth}".size
+    :text(text) => text.size
+    :nothing => "nothing".size
   }
 }
 

@@ -1,5 +1,6 @@
 // Runs the student's own computations, a line at a time. A Workspace holds all that student code
 // can read or change. The fuel and the counters aren't in it, and no operation can name them.
+import ./output { Line }
 import ./values { Operator, Value }
 
 // A line's code is a list of these, for a stack machine. It can only skip forward.
@@ -22,7 +23,7 @@ pub type Op =
 pub type Outcome =
   | done
   | condition_false
-  | printed(Text)         // The line is done, and this is its output.
+  | printed(Line)         // The line is done, and this is its output.
   | call(function: Size)  // The line goes on once the call has returned.
 
 // The variables of one call start at `base` in the stack.
@@ -111,10 +112,7 @@ pub fn Workspace.run(edit self, code: [Op]) -> Outcome {
         @resume_at = at
         return :call(function)
       }
-      :print(count) => {
-        items = @stack.split_off(@stack.size - count)
-        return :printed(items.map(item => item.printed()).join(" "))
-      }
+      :print(count) => return :printed(Line { values: @stack.split_off(@stack.size - count) })
       :test => return if @pop().as_truth() { :done } else { :condition_false }
       :set_result => @return_value = @pop()
     }

@@ -2,12 +2,15 @@ import ./values { Fault }
 
 fn number(n: Int) -> Op { :push(:number(n)) }
 
+fn Outcome.text(self) -> Text? {
+  if self is :printed(line) { line.text() } else { none }
+}
+
 test "variables keep their values from line to line" {
   var workspace = Workspace.new()
   workspace.enter(0, 2)
   expect workspace.run([number(7), :store(1)]) == :done
-  expect workspace.run([:load(1), number(2), :apply(:minus), :load(1), :print(2)])
-    == :printed("5 7")
+  expect workspace.run([:load(1), number(2), :apply(:minus), :load(1), :print(2)]).text() == "5 7"
 }
 
 test "a line goes on after its call, which has variables of its own" {
@@ -19,13 +22,13 @@ test "a line goes on after its call, which has variables of its own" {
   workspace.enter(1, 1)
   expect workspace.run([:load(0), :negate, :set_result]) == :done
   workspace.leave()
-  expect workspace.run(line) == :printed("-3 1")
+  expect workspace.run(line).text() == "-3 1"
 
   // The first call's result doesn't linger.
   expect workspace.run(line) == :call(9)
   workspace.enter(1, 1)
   workspace.leave()
-  expect workspace.run(line) == :printed("nothing 1")
+  expect workspace.run(line).text() == "nothing 1"
 }
 
 test "a condition has to be true or false" {

@@ -16,6 +16,9 @@ expect_verdict() {
 
 printf 'fn main() {\n  while true {\n    print("again")\n  }\n}\n' > in
 expect_verdict 3 'Out of fuel at line 2, after 1,000,000 of 1,000,000 steps.'
+[ "$(grep -c '^  again$' out)" = 16666 ]
+grep -q '^Lines left out: 983,333 (see --output)$' out
+expect_verdict 3 'Out of fuel at line 2, after 1,000,000 of 1,000,000 steps.' --output 5999994
 [ "$(grep -c '^  again$' out)" = 999999 ]
 
 # This is a million calls deep.
