@@ -49,6 +49,29 @@ test "an empty block gets its probes too" {
   expect listed("fn main() \{\n}") == "fn main() \{\n  $fuel()\n  $count[0] += 1\n}"
 }
 
+test "a first indent of more than 8 characters isn't copied to added lines" {
+  source = """
+    fn main() \{
+             let x = 1
+      if x == 1 \{
+        print(x)
+      }
+    }
+    """
+  expect listed(source) == """
+    fn main() \{
+      $fuel()
+             let x = 1
+      if x == 1 \{
+        $count[0] += 1
+        print(x)
+      } else \{  # added
+        $count[1] += 1
+      }
+    }
+    """
+}
+
 fn listed_sample(sample: Sample) -> List<Text> {
   listed(sample.lines.join("\n")).lines().map(line => Text(line.trim()))
 }

@@ -1,5 +1,5 @@
 #!/bin/sh
-# Runs programs of 250 KB or more, each large in a different way, through $PROGRAM.
+# Runs programs of 140 KB or more, each large in a different way, through $PROGRAM.
 set -eu
 
 # Runs the program that an awk script writes, and checks the report's last line.
@@ -45,3 +45,11 @@ expect_steps 1 '
   for (i = 1; i < n / 2; i++) printf ", s"
   print ")\n}"'
 grep -q '^Lines left out: 1 (see --output)$' out
+
+# One deep indent, and many blocks
+expect_steps 1 '
+  print "fn main() {"
+  for (i = 0; i < n / 5; i++) printf " "
+  for (i = 0; i < n / 10; i++) print "if true {\n}"
+  print "}"'
+[ "$(wc -c < out)" -lt 2000000 ]
