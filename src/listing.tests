@@ -99,6 +99,30 @@ test "a listing has the student's lines, and no more probes than are needed" (se
   }
 }
 
+// Each of the student's lines is printed once, and lends its indent to at most two added lines.
+test "a listing grows in proportion to its source, however that's indented" (
+  seed: u64,
+  indents: List<(u8, u16)>,
+) {
+  var lines = Sample.new(seed).lines
+  for (at, width) in indents {
+    edit line = lines[at % lines.size]
+    line.insert(0, " ".repeat(width))
+  }
+
+  source = lines.join("\n")
+  expect listed(source).size <= 3 * source.size + 60 * lines.size
+}
+
+test "added lines are indented by the first indent, if it has at most 8 characters" {
+  first = each(" ", "\t", " \t").repeat(each(1..=10))
+  step = if first.size <= 8 { first[..] } else { "  " }
+  expect listed("fn main() \{\n{first}# First\n while true \{\n }\n}")
+      .lines()
+      .filter(line => line.ends_with("$fuel()"))
+    == ["{step}$fuel()", " {step}$fuel()"]
+}
+
 // Each probe in the listing becomes a `print`, which makes it a program that can be run. The
 // machine has fuel to spare, so it's the listing's own checks that have to stop it.
 fn compare_listing_with_model(seed: u64, budget: Size) -> Stop? {
