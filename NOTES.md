@@ -27,5 +27,6 @@
 - Text has no escapes, and can only be stored, printed and tested for equality. `print` puts spaces between its values.
 - A function that returns no value gives `nothing`, which can be stored and printed, but not computed with.
 - An expression can nest 499 levels deep, counting parentheses, calls and operators that wait for their right side, so that reading it can't overflow the stack. Blocks can nest to any depth.
+- An added check or counter has the indent of the line that opens its block, plus the file's first indent. Two spaces stand in for a first indent that's missing, or has more than 8 characters.
 - A printed line is measured for `--output` as the student printed it, before the report indents it or replaces any characters.
 - The student's text and output are indented in the report, and these are shown as U+FFFD: control characters other than tabs, Unicode's line and paragraph separators, and marks that change the direction of text.

@@ -3,6 +3,7 @@ import ./program { Site }
 import ./rewriter { Probe, Rewritten }
 
 const blanks = ascii_set(" \t")
+const max_indent_step = 8
 
 // A line of the listing. An added one has the student's line that it's indented from.
 type Row =
@@ -129,8 +130,13 @@ spec fn line_of(site: Site) -> Size {
 
 fn indent_of(line: Str) -> Str { line[..line.skip(0, blanks)] }
 
-// Added lines are indented in the way that the student indents.
+// Added lines are indented in the way that the student indents, unless that's too deep to copy to
+// them all.
 fn indent_step(lines: [Str]) -> Text {
   first = lines.first_where(line => not line.is_blank() and not indent_of(line).is_empty())
-  indent_of(first else return "  ")
+  if first is some(line) and indent_of(line).size <= max_indent_step {
+    indent_of(line)
+  } else {
+    "  "
+  }
 }
