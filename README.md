@@ -46,7 +46,7 @@ A run that's stopped gets its counts too, with `>` at the line where it stopped.
 | 4 | The report couldn't be written |
 | 102 | Memory ran out, so there are no counts |
 
-With the default `--output`, a program of up to 1 MB takes less than 1 GB of memory, whatever its fuel. A line that's shown is held whole, so a far higher `--output` can take more. A step costs the same however long it takes, and time has no limit of its own. So to run programs that you don't trust, limit the command's time yourself.
+With the default `--output`, a program of up to 1 MB takes less than 1 GB of memory, whatever its fuel. A step costs the same however long it takes, and time has no limit of its own. So to run programs that you don't trust, limit the command's time yourself.
 
 ## The teaching language
 A program is a list of functions, and starts at `fn main()`. Each statement has a line to itself, and `#` starts a comment.

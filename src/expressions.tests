@@ -1,3 +1,4 @@
+import ./printing { text_of }
 import ./values { Fault }
 import ./workspace { Workspace }
 
@@ -19,7 +20,7 @@ fn value_of(text: Str) -> Text {
   space.enter(0, 1)
   _ = space.run([:push(:number(10)), :store(0)])
   :printed(line) = space.run(compiled(text) + [:print(1)]) else panic("it made a call")
-  line.text()
+  text_of(line)
 }
 
 fn complaint(text: Str) -> Text {

@@ -1,6 +1,7 @@
 import ./machine
 import ./model { Sample, Stop }
 import ./parser
+import ./printing { text_of }
 
 fn listed(source: Str) -> Text {
   lines = source.lines()
@@ -144,7 +145,7 @@ fn compare_listing_with_model(seed: u64, budget: Size) -> Stop? {
   rewritten = rewriter.rewrite(parser.parse(source.map(line => line[..])))
   stop: Stop? = {
     ran = machine.run(rewritten, budget + 100, printed => {
-      line = printed.text()
+      line = text_of(printed)
       if line.starts_with("$fuel") {
         if spent == budget { fail Stop.no_fuel(block_of[line]) }
         spent += 1

@@ -1,5 +1,6 @@
 import ./model { Sample }
 import ./parser
+import ./printing { text_of }
 
 data Seen { ending: Ending, spent: Size, counts: List<Int>, output: Text = "" }
 
@@ -10,7 +11,7 @@ fn run_source(source: Str, budget: Size) -> Seen {
   ran = run(
     rewriter.rewrite(parser.parse(text.lines())),
     budget,
-    line => output.add("{line.text()}\n"),
+    line => output.add("{text_of(line)}\n"),
   )
   Seen { ending: ran.ending, spent: ran.spent, counts: ran.counts, output }
 }
@@ -69,7 +70,7 @@ fn compare_with_model(seed: u64, budget: Size, max_places: Size = 10_000_000) ->
   parsed = parser.parse(sample.lines.map(line => line[..]))
   rewritten = rewriter.rewrite(Program { ..parsed, max_places })
   var output = List<Text>()
-  ran = run(rewritten, budget, line => output.push(line.text()))
+  ran = run(rewritten, budget, line => output.push(text_of(line)))
   var counts = List.filled(sample.lines.size, 0)
   for index, node in rewritten.program.nodes { counts[node.line] = ran.counts[index] }
   stop: model.Stop? = match ran.ending {

@@ -7,7 +7,7 @@ import cli
 import io
 import ./listing
 import ./machine { Ending }
-import ./output { Output }
+import ./output { Line, Output }
 import ./parser
 import ./report
 import ./rewriter { Rewritten }
@@ -32,11 +32,11 @@ table Exit        | code: u8 {
 }
 
 // The machine's claims about output are about its calls of `show`, so none may go round that.
-claim before output_line(_) inside machine.show { not output_line called }
+claim before Line.write(_, _) inside machine.show { not Line.write called }
 
 // Nor may any go round the limit, or be counted against it twice.
-claim before output_line(text) inside machine.show {
-  Output.admit.calls.size == 1 and last Output.admit returned admitted and admitted == text
+claim before Line.write(line, _) inside machine.show {
+  Output.admit.calls.size == 1 and Output.admit(_, line) returned true
 }
 
 fn main() -> u8 {
@@ -54,7 +54,7 @@ fn main() -> u8 {
   rewritten = rewriter.rewrite(program)
   var exit = Exit.finished
   io.with_stdout(add => {
-    ending = run_and_report(rewritten, lines, options.fuel, options.output, line => add("{line}\n"))
+    ending = run_and_report(rewritten, lines, options.fuel, options.output, text => add(text))
     exit = exit_for(ending)
   }) catch e {
     return give_up(:output_lost, "the output is incomplete: {e}")
@@ -68,24 +68,22 @@ fn run_and_report(
   lines: [Str],
   budget: Size,
   output_limit: Size,
-  print: fn(Str) fails io.Error,
+  write: fn(Str) fails io.Error,
 ) -> Ending {
-  print(report.rewritten_heading(rewritten))
-  for line in listing.rewritten_lines(rewritten, lines) { print(report.quoted(line)) }
-  print("\nOutput:")
+  write("{report.rewritten_heading(rewritten)}\n")
+  for line in listing.rewritten_lines(rewritten, lines) { write("{report.quoted(line)}\n") }
+  write("\nOutput:\n")
   var shown = Output.new(output_limit)
   run = machine.run(rewritten, budget, line => {
-    if shown.admit(line) is some(text) { print(output_line(text)) }
+    if shown.admit(line) { report.write_output_line(line, write) }
   })
 
-  if shown.left_out > 0 { print(report.lines_left_out(shown.left_out)) }
-  print("\nTimes that each line ran:")
-  for row in report.count_rows(rewritten, run, lines) { print(row) }
-  print("\n{report.verdict(run, budget)}")
+  if shown.left_out > 0 { write("{report.lines_left_out(shown.left_out)}\n") }
+  write("\nTimes that each line ran:\n")
+  for row in report.count_rows(rewritten, run, lines) { write("{row}\n") }
+  write("\n{report.verdict(run, budget)}\n")
   run.ending
 }
-
-fn output_line(text: Str) -> Text { report.quoted(text) }
 
 table exit_for(ending: Ending) -> Exit {
   :finished         => :finished

@@ -1,22 +1,26 @@
 // What a program prints, and how much of that is shown.
 import ./values { Value }
 
-// What one `print` writes. Its text can be thousands of times the size of the program, so that's
-// only put together once it's known to fit.
+const piece_bytes = 4096
+
+// What one `print` writes. Its text can be thousands of times the size of the program, so it's
+// never held whole.
 pub data Line { values: List<Value> }
 
-pub fn Line.text(self) -> Text {
-  claim result.size + 1 == @bytes()
-
-  var text = ""
+// Passes on the line's text, a piece at a time. Only an empty line has an empty piece.
+pub fn Line.write<E>(self, add: fn(Str) fails E) {
+  var piece = ""
   for at, value in @values {
-    invariant text.size == max(@values[..at].sum(done => done.printed_size() + 1) - 1, 0)
+    if piece.size >= piece_bytes {
+      add(piece)
+      piece.clear()
+    }
 
-    if at > 0 { text.push(' ') }
-    value.print_to(edit text)
+    if at > 0 { piece.push(' ') }
+    value.print_to(edit piece)
   }
 
-  text
+  add(piece)
 }
 
 // Each value is followed by a space, or by the end of the line.
@@ -34,25 +38,14 @@ pub fn Output.new(limit: Size) -> Output {
   Output { limit, left_out: 0, used: 0, sizes: proof_only([]) }
 }
 
-// Returns the next line's text, or none if that line is left out.
-pub fn Output.admit(edit self, line: Line) -> Text? {
+// Takes the next line into account, and says whether to show it.
+pub fn Output.admit(edit self, line: Line) -> Bool {
   claim @limit == old @limit and @sizes == old @sizes + [line.bytes()]
-  claim if result is some(text) {
-    text == line.text() and @left_out == 0
-  } else {
-    @left_out == old @left_out + 1
-  }
-
-  // No text is built that's longer than the limit.
-  claim before Line.text(built) { built.bytes() <= (old self).limit }
+  claim @left_out == if result { 0 } else { old @left_out + 1 }
 
   bytes = line.bytes()
   @sizes = proof_only(@sizes + [bytes])
-  if @left_out > 0 or bytes > @limit - @used {
-    @left_out += 1
-    return none
-  }
-
-  @used += bytes
-  line.text()
+  fits = @left_out == 0 and bytes <= @limit - @used
+  if fits { @used += bytes } else { @left_out += 1 }
+  fits
 }

@@ -1,5 +1,6 @@
 // The text that a student reads.
 import ./machine { Ending, Run }
+import ./output { Line }
 import ./parser { Mistake }
 import ./rewriter { Rewritten }
 
@@ -13,6 +14,17 @@ pub fn rewritten_heading(rewritten: Rewritten) -> Text {
 // Indents a line of the student's text or output, so that it can't pass for one of the report's.
 pub fn quoted(text: Str) -> Text {
   if text.is_empty() { "" } else { "  {safe_to_show(text)}" }
+}
+
+// Quotes a line of output, a piece at a time.
+pub fn write_output_line<E>(line: Line, write: fn(Str) fails E) {
+  var has_begun = false
+  line.write(piece => {
+    write(if has_begun { safe_to_show(piece) } else { quoted(piece) })
+    has_begun = true
+  })
+
+  write("\n")
 }
 
 // A student's text mustn't be able to act on a teacher's terminal.

@@ -1,3 +1,5 @@
+import ./values
+
 fn counts_and_verdict(source: Str, budget: Size) -> Text {
   lines = source.lines()
   rewritten = rewriter.rewrite(parser.parse(lines))
@@ -43,6 +45,14 @@ test "a fault's verdict says what went wrong" {
 
 test "control characters are replaced, apart from tabs" {
   expect quoted("é\t\u{1b}[2J\r") == "  é\t\u{fffd}[2J\u{fffd}"
+}
+
+test "a line of output is quoted as its whole text would be" (drawn: List<Text>) {
+  texts = drawn + each([], ["é\r".repeat(5000), ""]) + drawn
+  line = Line { values: texts.map(text => values.Value.text(Frozen.of(text))) }
+  var written = ""
+  write_output_line(line, piece => written.add(piece))
+  expect written == "{quoted(texts.join(" "))}\n"
 }
 
 test "a complaint points at the mistake" {

@@ -1,9 +1,10 @@
+import ./printing { text_of }
 import ./values { Fault }
 
 fn number(n: Int) -> Op { :push(:number(n)) }
 
 fn Outcome.text(self) -> Text? {
-  if self is :printed(line) { line.text() } else { none }
+  if self is :printed(line) { text_of(line) } else { none }
 }
 
 test "variables keep their values from line to line" {
