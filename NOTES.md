@@ -1,23 +1,21 @@
 # Notes
 
 ## Open questions about the spec
-- **What are "most branches"?** I read them as the edges of a function's flow graph, and only those outside a spanning tree get a counter (rule 6). That doesn't spare most of them in every function. One that holds only conditions has one more edge with a counter than without, so a `main` with only an empty `while true` has counters on two of its three. And if a branch means only one way out of an `if` or a `while`, half of them or one more have a counter, so both arms of a lone `if` do.
-- **Does a call that can't be recursive cost fuel?** I chose yes. Sixty functions that each call the next one twice have no cycle, and would still run for centuries.
-- **What is listed for a run that doesn't finish?** The spec promises nothing. I chose exact counts up to the stop, since that's when a student needs them most.
+None.
 
 ## Rules that must always hold
 1. My program always stops. Every loop and every recursive cycle passes through a fuel check, and no run spends more than its budget.
-2. I'm stopped only when my budget is really used up. Only calls and turns of loops cost fuel, so a program that can end within its budget isn't stopped. Going above the limit on places is my program's own error, like overflow.
+2. I'm stopped only when my budget is really used up. Only calls and turns of loops cost fuel, so a program that can end within its budget isn't stopped. Going above the limit on places is my program's own error, like overflow, though the call that does it has to find a step left.
 3. The count beside each of my lines is the one that counting that line directly would give, whichever limit I reach.
 4. Nothing that I write can read or change the added counters, or the fuel. My values and my output don't depend on them.
 5. Apart from being stopped, the rewritten program does just what mine does, and it's the program that I'm shown.
-6. A function has one counter, and one more for each condition (`if`, `else if` or `while`). It has an edge with no counter for each statement, conditions included. So at least half of its edges have none if it has a statement that isn't a condition, and most have none if it has two.
+6. The spec's "branches" are the edges of a function's flow graph. A function has one counter, and one more for each condition (`if`, `else if` or `while`). It has an edge with no counter for each statement, conditions included. So at least half of its edges have none if it has a statement that isn't a condition, and most have none if it has two.
 7. The output that I'm shown is the start of what my program printed, within the limit, and I'm told exactly how many lines are missing. My counts, steps, ending and exit code don't depend on that limit.
 8. With the default `--output`, no program of up to 1 MB makes the command take more than 1 GB of memory, whatever its fuel.
 
 ## Other rules
 - A line's count is how often it started. A `fn` line counts calls, and an `if`, `else if` or `while` line counts tests of its condition. `}` and `} else {` have no count.
-- The call of `main` costs a step. A call that finds no fuel isn't counted, and the stop is reported at that function's `fn` line.
+- Every call costs a step, even that of `main` or of a function that can't be recursive. A call that finds no fuel isn't counted, and the stop is reported at that function's `fn` line.
 - A call that would go above the limit on places (README.md) isn't made, isn't counted and costs no step. The run ends at that function's `fn` line with the error `the unfinished calls need too much memory`. If that call also finds no fuel, the run is out of fuel.
 - A variable lasts until its block closes, and can't reuse the name of one that's in scope. There are no global variables.
 - Names are ASCII letters, digits and `_`. A `$` outside a text or a comment is a mistake.

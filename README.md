@@ -68,9 +68,11 @@ The proofs start from a program's flow graph, and cover the rewriter, the machin
 **Proved**
 - Reading, rewriting and running a program always end, apart from waiting for input or output (src/main.stet). Every call, and every cycle inside a function, passes through a fuel check (src/rewriter.stet).
 - A run spends no more than its budget, and no line runs more times than the budget (src/machine.stet).
-- The fuel that's spent is just the number of calls and turns of loops. A run is only stopped when the whole budget is spent and it needs another of those, so a program that can end within its budget is never stopped (src/rewriter.stet and src/machine.stet).
+- The fuel that's spent is just the number of calls and turns of loops. A run is only stopped when the whole budget is spent and it needs another of those, so a program that can end within its budget is never stopped. One that ends at the limit on places needs a step left for the call that's refused (src/rewriter.stet and src/machine.stet).
 - Until it's stopped, a run does what the plain program does. It runs the same lines on the same values, produces the same output, and finishes or fails in the same way. So none of those depends on the fuel or the counters (src/machine.stet and src/main.stet).
-- Each count that's worked out is how often that line's code was run from its beginning, or for a `fn` line how often it was called, whether the run finishes or is stopped (src/machine.stet, src/meter.stet and src/recovery.stet).
+- Each count that's worked out is how often that line's code was run from its beginning, or for a `fn` line how often it was called, however the run ends (src/machine.stet, src/meter.stet and src/recovery.stet).
+- While there's fuel, a call is refused just when the calls and values that the machine would then store are above the limit on places. It isn't counted or charged, and no line runs after it (src/machine.stet and src/plain.stet).
+- The lines of output that are chosen to be shown are the first ones. Their sizes add up to no more than the limit, the next wouldn't fit, and the rest are counted exactly. No line is written without being chosen (src/output.stet and src/main.stet).
 - Whatever the student's code does, each counter holds just how often its edge was taken (src/meter.stet).
 - A program has one counter for each function and each condition, and one edge without a counter for each statement (src/rewriter.stet).
 - Every fuel check and counter is on an edge that has a place in the source. The listing has the student's lines in order, and at each such place just that edge's check and counter (src/placement.stet and src/listing.stet).
@@ -80,7 +82,10 @@ The proofs start from a program's flow graph, and cover the rewriter, the machin
 **Only tested,** mostly on generated programs that use the whole language, against a separate interpreter that counts every line directly:
 - The source is read into the right graph: its edges, which lines are loops, and where in the text each edge's place is.
 - A line computes the right values, and a call passes the right arguments and result. The plain program shares that code with the real run.
+- What the machine stores comes to just the places that the language describes, and a line's size is that of its text.
 - The numbers of counters hold for each function by itself.
-- The listing's rows are written as the right text. Run as it's written, that text gives the model's output and counts, and its own fuel checks stop it at the same line.
-- The command passes the right program and budget to the machine, prints all of the output that the run produces, prints each count beside the right line, and exits with the right code.
+- The listing's rows are written as the right text. Run as it's written, that text gives the model's output and counts, and its own fuel checks stop it at the same line. Its size is in proportion to the source's.
+- The command uses the right program, budget and limits, prints each chosen line of output and the number left out, prints each count beside the right line, and exits with the right code.
 - The command doesn't panic. The claims about results say nothing of a run that does.
+
+**Only measured,** by hand: the bound of 1 GB. The worst programs that were tried fill the places with values and then with bare calls, and peak at about 450 MiB.
