@@ -1,8 +1,8 @@
 // The teaching language's values and operators. No value can grow, so one step of fuel only buys a
-// bounded amount of time and memory.
+// bounded amount of time and memory. A list is only an id here, and lists.stet has its items.
 
 // A function that returns no value gives `nothing`.
-pub type Value = number(Int) | truth(Bool) | text(Frozen<Text>) | nothing
+pub type Value = number(Int) | truth(Bool) | text(Frozen<Text>) | nothing | list(id: Size)
 
 // A mistake that only shows when the program runs.
 pub data Fault { message: Text }
@@ -38,6 +38,7 @@ pub fn Value.print_to(self, edit line: Text) {
     :truth(truth) => line.add("{truth}")
     :text(text) => line.add(text)
     :nothing => line.add("nothing")
+    :list(_) => panic("a list is printed from its items")
   }
 }
 
@@ -47,6 +48,7 @@ pub fn Value.printed_size(self) -> Size {
     :truth(truth) => "{truth}".size
     :text(text) => text.size
     :nothing => "nothing".size
+    :list(_) => panic("a list is measured by its items")
   }
 }
 
@@ -56,6 +58,7 @@ fn Value.kind(self) -> Str {
     :truth(_) => "true or false"
     :text(_) => "text"
     :nothing => "nothing"
+    :list(_) => "a list"
   }
 }
 
@@ -64,9 +67,19 @@ pub fn Value.as_truth(self) -> Bool {
   truth
 }
 
-fn Value.as_number(self) -> Int {
+pub fn Value.as_number(self) -> Int {
   :number(number) = self else fail Fault { message: "expected a number, but got {@kind()}" }
   number
+}
+
+pub fn Value.as_list(self) -> Size {
+  :list(id) = self else fail Fault { message: "expected a list, but got {@kind()}" }
+  id
+}
+
+pub fn Value.as_item(self) -> Value {
+  if self is :list(_) { fail Fault { message: "a list can't hold a list" } }
+  self
 }
 
 pub fn Value.negated(self) -> Value { number_result(0.checked_sub(@as_number())) }
