@@ -37,19 +37,20 @@ pub fn read_name(edit input: Scanner, expected: Str = "a name") -> Text {
   name
 }
 
-// Reads the items of a list whose `(` has been read, and its `)`. Returns how many there were.
-pub fn read_list<E>(edit input: Scanner, read_item: fn(edit Scanner) fails E) -> Size {
+// Reads the items of a list whose `(` or `[` has been read, and its `end`. Returns how many there
+// were.
+pub fn read_list<E>(edit input: Scanner, end: Str, read_item: fn(edit Scanner) fails E) -> Size {
   claim if succeeds { input.remaining() <= (old input).remaining() }
 
-  if input.eat_token(")") { return 0 }
+  if input.eat_token(end) { return 0 }
   var count = 0
   loop {
     decreases input.remaining()
 
     read_item(edit input)
     count += 1
-    if input.eat_token(")") { return count }
-    if not input.eat_token(",") { fail input.error("expected `,` or `)`") }
+    if input.eat_token(end) { return count }
+    if not input.eat_token(",") { fail input.error("expected `,` or `{end}`") }
   }
 }
 
@@ -126,6 +127,9 @@ fn compile_operand(edit input: Scanner, names: Names, edit code: List<Op>) {
   if input.eat("(") {
     compile(edit input, names, edit code)
     if not input.eat_token(")") { fail input.error("expected `)`") }
+  } else if input.eat("[") {
+    count = read_list(edit input, "]", (edit rest) => compile(edit rest, names, edit code))
+    code.push(:make_list(count))
   } else if eat_literal(edit input) is some(value) {
     code.push(:push(value))
   } else if input.eat("-") {
@@ -183,7 +187,7 @@ pub fn compile_call(
   claim if succeeds { input.remaining() <= (old input).remaining() }
 
   callee = names.functions.get(name) else fail input.error_at(start, "there's no function `{name}`")
-  count = read_list(edit input, (edit rest) => compile(edit rest, names, edit code))
+  count = read_list(edit input, ")", (edit rest) => compile(edit rest, names, edit code))
   if count != callee.parameter_count {
     expected = callee.parameter_count.with_noun("argument")
     fail input.error_at(start, "`{name}` takes {expected}, but gets {count}")

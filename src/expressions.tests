@@ -16,7 +16,7 @@ fn compiled(text: Str) -> List<Op> {
 }
 
 fn value_of(text: Str) -> Text {
-  var space = Workspace.new()
+  var space = Workspace.new(max_list_places: 99)
   space.enter(0, 1)
   _ = space.run([:push(:number(10)), :store(0)])
   :printed(line) = space.run(compiled(text) + [:print(1)]) else panic("it made a call")
@@ -62,6 +62,26 @@ test "a number is read exactly if it fits in 64 bits, and else refused" (drawn: 
   }
 }
 
+test "a list is printed with its texts in quotes" {
+  expect value_of("[]") == "[]"
+  expect value_of(`[x - 9, 1 < 2, "a b"]`) == `[1, true, "a b"]`
+  expect value_of("[1, []]") fails Fault { message: "a list can't hold a list" }
+}
+
+test "no operator takes a list" {
+  expect value_of("[] {each("==", "!=")} []") fails Fault {
+    message: "can't compare a list with a list",
+  }
+
+  expect value_of(each("[] + []", "1 < [1]", "1 / []", "-[]")) fails Fault {
+    message: "expected a number, but got a list",
+  }
+
+  expect value_of(each("not []", "[] or true", "true and []")) fails Fault {
+    message: "expected true or false, but got a list",
+  }
+}
+
 test "a call comes after its arguments" {
   expect compiled("pair(x, 2)") == [:load(0), :push(:number(2)), :call(4)]
 }
@@ -73,6 +93,8 @@ test "a mistake is reported with its column" {
   expect complaint("x(1)") == "1: there's no function `x`"
   expect complaint("pair(1)") == "1: `pair` takes 2 arguments, but gets 1"
   expect complaint("pair(1 2)") == "8: expected `,` or `)`"
+  expect complaint("[1 2]") == "4: expected `,` or `]`"
+  expect complaint("[1,]") == "4: expected a value"
   expect complaint("1 < x < 3") == "7: join two comparisons with `and`"
   expect complaint("while") == "1: expected a value, but `while` is a keyword"
   expect complaint(`"abc`) == "1: this text has no closing quote"
@@ -84,5 +106,6 @@ test "a mistake is reported with its column" {
 test "an expression can be long, but not endlessly deep" {
   expect value_of("0" + " + 1".repeat(100_000)) == "100000"
   expect value_of("(".repeat(499) + "1" + ")".repeat(499)) == "1"
-  expect compiled(each("(", "-", "not ", "pair(").repeat(500) + "x") fails TooDeep {}
+  expect compiled("[".repeat(499) + "1" + "]".repeat(499)).size == 500
+  expect compiled(each("(", "-", "not ", "pair(", "[").repeat(500) + "x") fails TooDeep {}
 }

@@ -81,7 +81,7 @@ fn run_to_end<E>(edit meter: Meter, print: fn(Line) fails E) -> Ending {
   }
 
   program = meter.rewritten.program
-  var space = Workspace.new(), outcome = Outcome.call(program.main)
+  var space = Workspace.new(program.max_list_places), outcome = Outcome.call(program.main)
   loop {
     invariant meter.budget == old meter.budget and identical(meter.rewritten, old meter.rewritten)
     invariant plain_state(program) is some(state)
@@ -147,6 +147,8 @@ fn run_to_end<E>(edit meter: Meter, print: fn(Line) fails E) -> Ending {
       return :finished
     }
 
+    // A printed line shares its lists, so it has to go before they can be changed without a copy.
+    outcome = :done
     outcome = space.run(node.code) catch fault {
       prove is_plain_ending(program, :fault(node.line, fault.message), meter.spent, meter.started)
       return :fault(node.line, fault.message)

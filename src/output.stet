@@ -1,33 +1,68 @@
 // What a program prints, and how much of that is shown.
+import ./items { Items }
 import ./values { Value }
 
 const piece_bytes = 4096
 
+// One argument of a `print`. A list's items are shared with the workspace, which would have to copy
+// them if it changed that list while the line was still kept.
+pub type Printed = single(Value) | list(Frozen<Items>)
+
 // What one `print` writes. Its text can be thousands of times the size of the program, so it's
 // never held whole.
-pub data Line { values: List<Value> }
+pub data Line { values: List<Printed> }
 
 // Passes on the line's text, a piece at a time. Only an empty line has an empty piece.
 pub fn Line.write<E>(self, add: fn(Str) fails E) {
   var piece = ""
-  for at, value in @values {
-    if piece.size >= piece_bytes {
-      add(piece)
-      piece.clear()
-    }
-
+  for at, printed in @values {
+    pass_on_if_full(edit piece, add)
     if at > 0 { piece.push(' ') }
-    value.print_to(edit piece)
+    match printed {
+      :single(value) => value.print_to(edit piece)
+      :list(items) => write_list(items, edit piece, add)
+    }
   }
 
   add(piece)
 }
 
-// Each value is followed by a space, or by the end of the line.
-pub fn Line.bytes(self) -> Int { max(@values.sum(value => value.printed_size() + 1), 1) }
+fn write_list<E>(items: Items, edit piece: Text, add: fn(Str) fails E) {
+  piece.push('[')
+  for at, item in items.values {
+    pass_on_if_full(edit piece, add)
+    if at > 0 { piece.add(", ") }
+    if item is :text(text) { piece.add("\"{text}\"") } else { item.print_to(edit piece) }
+  }
+
+  piece.push(']')
+}
+
+fn pass_on_if_full<E>(edit piece: Text, add: fn(Str) fails E) {
+  if piece.size >= piece_bytes {
+    add(piece)
+    piece.clear()
+  }
+}
+
+fn Printed.bytes(self) -> Int {
+  match self {
+    :single(value) => value.printed_size()
+    :list(items) => items.printed_size()
+  }
+}
+
+// Each value is followed by a space, or by the end of the line. A list can hold one long text
+// millions of times, so the sum may not fit in an Int.
+pub fn Line.bytes(self) -> i128 { max(@values.sum(printed => i128(printed.bytes()) + 1), 1) }
 
 // Decides which lines are shown. Only proofs have `sizes`, with the bytes of every line so far.
-pub type Output { limit: Size, pub readonly left_out: Int, used: Size, sizes: ProofOnly<List<Int>> }
+pub type Output {
+  limit: Size,
+  pub readonly left_out: Int,
+  used: Size,
+  sizes: ProofOnly<List<i128>>,
+}
   claim 0 <= @left_out <= @sizes.size
 
   // The lines that are shown are the first ones. They fit, and one more wouldn't.
@@ -46,6 +81,6 @@ pub fn Output.admit(edit self, line: Line) -> Bool {
   bytes = line.bytes()
   @sizes = proof_only(@sizes + [bytes])
   fits = @left_out == 0 and bytes <= @limit - @used
-  if fits { @used += bytes } else { @left_out += 1 }
+  if fits { @used += Int(bytes) } else { @left_out += 1 }
   fits
 }

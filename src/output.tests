@@ -2,8 +2,51 @@ import ./printing { text_of }
 
 test "a line takes its text's bytes, plus one" (numbers: List<Int>, text: Text) {
   others: List<Value> = [:text(Frozen.of(text)), :truth(true), :truth(false), :nothing]
-  line = Line { values: numbers.map(number => Value.number(number)) + others[..each(0..=4)] }
+  values = numbers.map(number => Value.number(number)) + others[..each(0..=4)]
+  line = Line { values: values.map(value => Printed.single(value)) }
   words = numbers.map(number => "{number}") + [text, "true", "false", "nothing"]
   expect text_of(line) == words[..line.values.size].join(" ")
   expect line.bytes() == text_of(line).size + 1
+}
+
+type Item = number(Int) | text(Text) | long_text | truth(Bool) | nothing
+type Change = push(Item) | replace(u8, Item) | pop
+
+// An item's value, and how a list shows it.
+fn Item.shown(self) -> (Value, Text) {
+  match self {
+    :number(number) => (:number(number), "{number}")
+    :text(text) => (:text(Frozen.of(text)), "\"{text}\"")
+    :long_text => Item.text("é".repeat(piece_bytes)).shown()
+    :truth(truth) => (:truth(truth), "{truth}")
+    :nothing => (:nothing, "nothing")
+  }
+}
+
+test "a list is measured by its text, however it has changed" (changes: List<Change>) {
+  var list = Items.new(), words = List<Text>()
+  for change in changes {
+    match change {
+      :push(item) => {
+        list.push(item.shown().0)
+        words.push(item.shown().1)
+      }
+      :replace(at, item) => if not words.is_empty() {
+        list.replace(at % words.size, item.shown().0)
+        words[at % words.size] = item.shown().1
+      }
+      :pop => expect (list.pop() is none) == (words.pop() is none)
+    }
+
+    line = Line { values: [:list(Frozen.of(list)), :single(:number(7))] }
+    expect text_of(line) == "[{words.join(", ")}] 7"
+    expect line.bytes() == text_of(line).size + 1
+  }
+}
+
+test "a long list's text is never held whole" {
+  var list = Items.new(), pieces = List<Size>()
+  for _ in 0..10_000 { list.push(:truth(true)) }
+  Line { values: [:list(Frozen.of(list))] }.write(piece => pieces.push(piece.size))
+  expect pieces.sum() == 60_000 and pieces.all(size => 0 < size < piece_bytes + 9)
 }

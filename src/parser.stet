@@ -58,7 +58,7 @@ fn Parser.declare_function(edit self, edit input: Scanner) {
   start = token_start(edit input)
   name = read_name(edit input)
   expect_symbol(edit input, "(")
-  parameter_count = read_list(edit input, (edit rest) => _ = read_name(edit rest))
+  parameter_count = read_list(edit input, ")", (edit rest) => _ = read_name(edit rest))
   if @names.functions.has(name) {
     fail input.error_at(start, "there's already a function `{name}`")
   }
@@ -92,7 +92,8 @@ fn Parser.read_function(edit self, line: Size, edit input: Scanner) {
   _ = read_name(edit input)
   expect_symbol(edit input, "(")
   @most_variables = 0
-  parameter_count = read_list(edit input, (edit rest) => _ = @declare(@read_new_name(edit rest)))
+  parameter_count =
+    read_list(edit input, ")", (edit rest) => _ = @declare(@read_new_name(edit rest)))
   @open_block(:function(parameter_count), line, edit input)
   @builder.begin_function(line)
 }
@@ -131,7 +132,7 @@ fn Parser.read_statement(edit self, line: Size, edit input: Scanner) {
     "print" => {
       expect_symbol(edit input, "(")
       count =
-        read_list(edit input, (edit rest) => expressions.compile(edit rest, @names, edit code))
+        read_list(edit input, ")", (edit rest) => expressions.compile(edit rest, @names, edit code))
       code.push(:print(count))
       @builder.add_statement(line, code)
     }

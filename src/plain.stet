@@ -25,7 +25,7 @@ pub spec fn after(program: Program, rounds: Int) -> State? {
     return State {
       status: :running,
       calls: [],
-      space: Workspace.new(),
+      space: Workspace.new(program.max_list_places),
       outcome: :call(program.main),
       steps: 0,
       started: [],

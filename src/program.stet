@@ -26,8 +26,8 @@ pub data Opening { site: Site, heat: Int }
 // A function's root node is its `fn` line.
 pub data Function { root: Size, parameter_count: Size, variable_count: Size }
 
-// Only an edge that enters a block has an opening. `max_places` is the language's limit on what the
-// unfinished calls hold, which only tests change.
+// Only an edge that enters a block has an opening. `max_places` and `max_list_places` are the
+// language's limits on what the unfinished calls and the lists hold, which only tests change.
 pub data Program {
   graph: Graph,
   nodes: List<Node>,
@@ -35,6 +35,7 @@ pub data Program {
   functions: List<Function>,
   main: Size,
   max_places: Size = 10_000_000,
+  max_list_places: Size = 2_000_000,
 }
   where nodes.size == graph.is_root.size,
     openings.size == graph.edges.size,

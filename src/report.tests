@@ -1,5 +1,3 @@
-import ./values
-
 fn counts_and_verdict(source: Str, budget: Size) -> Text {
   lines = source.lines()
   rewritten = rewriter.rewrite(parser.parse(lines))
@@ -49,7 +47,7 @@ test "control characters are replaced, apart from tabs" {
 
 test "a line of output is quoted as its whole text would be" (drawn: List<Text>) {
   texts = drawn + each([], ["é\r".repeat(5000), ""]) + drawn
-  line = Line { values: texts.map(text => values.Value.text(Frozen.of(text))) }
+  line = Line { values: texts.map(text => output.Printed.single(:text(Frozen.of(text)))) }
   var written = ""
   write_output_line(line, piece => written.add(piece))
   expect written == "{quoted(texts.join(" "))}\n"

@@ -1,6 +1,7 @@
 // Runs the student's own computations, a line at a time. A Workspace holds all that student code
 // can read or change. The fuel and the counters aren't in it, and no operation can name them.
-import ./output { Line }
+import ./lists { Lists }
+import ./output { Line, Printed }
 import ./values { Operator, Value }
 
 // A line's code is a list of these, for a stack machine. It can only skip forward.
@@ -14,6 +15,7 @@ pub type Op =
   | apply(Operator)
   | skip_if(when: Bool, count: Size)  // Keeps the top value if it skips, and else drops it.
   | require_truth
+  | make_list(count: Size)
   | call(function: Size)
   | print(count: Size)
   | test
@@ -29,7 +31,9 @@ pub type Outcome =
 // The variables of one call start at `base` in the stack.
 type Frame { base: Size, resume_at: Size }
 
+// Each list in `stack` or `return_value` counts as one of that list's holders.
 pub type Workspace {
+  lists: Lists,
   stack: List<Value> = [],
   callers: List<Frame> = [],
   base: Size = 0,
@@ -37,7 +41,9 @@ pub type Workspace {
   return_value: Value = :nothing,
 }
 
-pub fn Workspace.new() -> Workspace { Workspace {} }
+pub fn Workspace.new(max_list_places: Size) -> Workspace {
+  Workspace { lists: Lists.new(max_list_places) }
+}
 
 // Whether the next `run` goes on with a line that has already started.
 pub spec fn Workspace.is_mid_line(self) -> Bool { @resume_at > 0 }
@@ -72,7 +78,7 @@ pub fn Workspace.leave(edit self) {
   claim old @callers == @callers + [Frame { base: @base, resume_at: @resume_at }]
 
   caller = @callers.pop() else panic("only a call that was entered is left")
-  @stack.truncate(@base)
+  @drop_from(@base)
   @stack.push(replace(edit @return_value, :nothing))
   @base = caller.base
   @resume_at = caller.resume_at
@@ -90,12 +96,12 @@ pub fn Workspace.run(edit self, code: [Op]) -> Outcome {
     at += 1
     match op {
       :push(value) => @stack.push(value)
-      :load(slot) => @stack.push(@stack[@base + slot])
-      :store(slot) => {
-        value = @pop()
-        @stack[@base + slot] = value
+      :load(slot) => {
+        @lists.hold(@stack[@base + slot])
+        @stack.push(@stack[@base + slot])
       }
-      :discard => _ = @pop()
+      :store(slot) => @set(slot, @pop())
+      :discard => @lists.release(@pop())
       :negate => @stack.push(@pop().negated())
       :invert => @stack.push(:truth(not @pop().as_truth()))
       :apply(operator) => {
@@ -108,17 +114,42 @@ pub fn Workspace.run(edit self, code: [Op]) -> Outcome {
         at += count
       }
       :require_truth => @stack.push(:truth(@pop().as_truth()))
+      :make_list(count) => {
+        first = @stack.size - count
+        list = @lists.make(@stack[first..])
+        @stack.truncate(first)
+        @stack.push(list)
+      }
       :call(function) => {
         @resume_at = at
         return :call(function)
       }
-      :print(count) => return :printed(Line { values: @stack.split_off(@stack.size - count) })
+      :print(count) => return :printed(@pop_line(count))
       :test => return if @pop().as_truth() { :done } else { :condition_false }
       :set_result => @return_value = @pop()
     }
   }
 
   :done
+}
+
+fn Workspace.pop_line(edit self, count: Size) -> Line {
+  first = @stack.size - count
+  values: List<Printed> = @stack[first..].map(value => {
+    if value is :list(id) { :list(@lists.items(id)) } else { :single(value) }
+  })
+
+  @drop_from(first)
+  Line { values }
+}
+
+fn Workspace.set(edit self, slot: Size, take value: Value) {
+  @lists.release(replace(edit @stack[@base + slot], value))
+}
+
+fn Workspace.drop_from(edit self, first: Size) {
+  for value in @stack[first..] { @lists.release(value) }
+  @stack.truncate(first)
 }
 
 fn Workspace.pop(edit self) -> Value {

@@ -8,7 +8,7 @@ fn Outcome.text(self) -> Text? {
 }
 
 test "variables keep their values from line to line" {
-  var workspace = Workspace.new()
+  var workspace = Workspace.new(max_list_places: 99)
   workspace.enter(0, 2)
   expect workspace.run([number(7), :store(1)]) == :done
   expect workspace.run([:load(1), number(2), :apply(:minus), :load(1), :print(2)]).text() == "5 7"
@@ -16,7 +16,7 @@ test "variables keep their values from line to line" {
 
 test "a line goes on after its call, which has variables of its own" {
   line: List<Op> = [number(3), :call(9), :load(0), :print(2)]
-  var workspace = Workspace.new()
+  var workspace = Workspace.new(max_list_places: 99)
   workspace.enter(0, 1)
   expect workspace.run([number(1), :store(0)]) == :done
   expect workspace.run(line) == :call(9)
@@ -33,7 +33,7 @@ test "a line goes on after its call, which has variables of its own" {
 }
 
 test "a condition has to be true or false" {
-  var workspace = Workspace.new()
+  var workspace = Workspace.new(max_list_places: 99)
   expect workspace.run([:push(:truth(true)), :test]) == :done
   expect workspace.run([:push(:truth(true)), :invert, :test]) == :condition_false
   expect workspace.run([number(1), :test]) fails Fault {
