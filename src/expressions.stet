@@ -1,7 +1,7 @@
 // Reads an expression, and compiles it to a workspace's operations.
 import scan { Scanner }
 import ./values { Level, Operator }
-import ./workspace { Op }
+import ./workspace { Builtin, Op }
 
 const digits = ascii_set("0123456789")
 
@@ -58,6 +58,14 @@ pub fn Names.slot(self, name: Str, input: Scanner, start: Size) -> Size {
   @slots.get(name) else fail input.error_at(start, "there's no variable `{name}` here")
 }
 
+// The operation that a call of this name stands for, and how many arguments it takes. A student's
+// own function comes first.
+fn Names.callee(self, name: Str) -> (Op, Size)? {
+  if @functions.get(name) is some(own) { return (:call(own.index), own.parameter_count) }
+  builtin = try Builtin.from_name(name)
+  (:builtin(builtin), builtin.parameter_count)
+}
+
 pub fn compile(edit input: Scanner, names: Names, edit code: List<Op>) {
   claim if succeeds { input.remaining() <= (old input).remaining() }
 
@@ -70,6 +78,13 @@ fn compile_tighter_than(floor: Int, edit input: Scanner, names: Names, edit code
   claim if succeeds { input.remaining() <= (old input).remaining() }
 
   compile_operand(edit input, names, edit code)
+  while input.eat_token("[") {
+    decreases input.remaining()
+
+    compile_position(edit input, names, edit code)
+    code.push(:read_item)
+  }
+
   var has_compared = false
   loop {
     decreases input.remaining()
@@ -148,6 +163,14 @@ fn compile_operand(edit input: Scanner, names: Names, edit code: List<Op>) {
   }
 }
 
+// Compiles a position whose `[` has been read, and reads its `]`.
+pub fn compile_position(edit input: Scanner, names: Names, edit code: List<Op>) {
+  claim if succeeds { input.remaining() <= (old input).remaining() }
+
+  compile(edit input, names, edit code)
+  if not input.eat_token("]") { fail input.error("expected `]`") }
+}
+
 fn eat_literal(edit input: Scanner) -> values.Value? {
   start = input.offset()
   if input.eat_keyword("true", name_chars) { return :truth(true) }
@@ -186,12 +209,13 @@ pub fn compile_call(
 ) {
   claim if succeeds { input.remaining() <= (old input).remaining() }
 
-  callee = names.functions.get(name) else fail input.error_at(start, "there's no function `{name}`")
+  (op, parameter_count) =
+    names.callee(name) else fail input.error_at(start, "there's no function `{name}`")
   count = read_list(edit input, ")", (edit rest) => compile(edit rest, names, edit code))
-  if count != callee.parameter_count {
-    expected = callee.parameter_count.with_noun("argument")
+  if count != parameter_count {
+    expected = parameter_count.with_noun("argument")
     fail input.error_at(start, "`{name}` takes {expected}, but gets {count}")
   }
 
-  code.push(:call(callee.index))
+  code.push(op)
 }

@@ -68,6 +68,15 @@ test "a list is printed with its texts in quotes" {
   expect value_of("[1, []]") fails Fault { message: "a list can't hold a list" }
 }
 
+test "a position can follow any value, and binds tighter than any operator" {
+  expect value_of("-[7, 8][1]") == "-8"
+  expect value_of("2 * ([7, 8])[x - 10] + 1") == "15"
+  expect value_of("not [true, false][[1][0]]") == "true"
+  expect value_of(each("x[0]", "-5[0]", "[1][0][0]", "len([])[0]")) fails Fault {
+    message: "expected a list, but got a number",
+  }
+}
+
 test "no operator takes a list" {
   expect value_of("[] {each("==", "!=")} []") fails Fault {
     message: "can't compare a list with a list",
@@ -95,6 +104,8 @@ test "a mistake is reported with its column" {
   expect complaint("pair(1 2)") == "8: expected `,` or `)`"
   expect complaint("[1 2]") == "4: expected `,` or `]`"
   expect complaint("[1,]") == "4: expected a value"
+  expect complaint("x[1, 2]") == "4: expected `]`"
+  expect complaint("push([])") == "1: `push` takes 2 arguments, but gets 1"
   expect complaint("1 < x < 3") == "7: join two comparisons with `and`"
   expect complaint("while") == "1: expected a value, but `while` is a keyword"
   expect complaint(`"abc`) == "1: this text has no closing quote"
@@ -107,5 +118,8 @@ test "an expression can be long, but not endlessly deep" {
   expect value_of("0" + " + 1".repeat(100_000)) == "100000"
   expect value_of("(".repeat(499) + "1" + ")".repeat(499)) == "1"
   expect compiled("[".repeat(499) + "1" + "]".repeat(499)).size == 500
-  expect compiled(each("(", "-", "not ", "pair(", "[").repeat(500) + "x") fails TooDeep {}
+  expect compiled("x[".repeat(499) + "1" + "]".repeat(499) + "[0]".repeat(1000)).size == 2999
+  expect compiled(
+    each("(", "-", "not ", "pair(", "[", "x[", "len(").repeat(500) + "x"
+  ) fails TooDeep {}
 }

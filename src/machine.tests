@@ -63,6 +63,54 @@ test "variables that are named like the rewriter's are only variables" {
     == Seen { ending: :out_of_fuel(3), spent: 5, counts: [1, 1, 1, 5, 4, 4] }
 }
 
+test "a change to a list shows through all that share it, and costs no fuel" {
+  source = `fn set(ys) {;ys[0] = 9;};fn main() {;let xs = [1, 2];let same = xs;set(xs);`
+    + `print(xs, push(same, len(xs)), xs[2]);print(pop(xs), same);}`
+  expect run_source(source, 2) == Seen {
+    ending: :finished,
+    spent: 2,
+    counts: [1, 1, 1, 1, 1, 1, 1, 1],
+    output: "[9, 2, 2] nothing 2\n2 [9, 2]\n",
+  }
+}
+
+test "`[]` makes a new list each time" {
+  source = `fn made() {;return [];};fn main() {;let xs = made();push(xs, 1);print(xs, made());}`
+  expect run_source(source, 9).output == "[1] []\n"
+}
+
+test "a student's function replaces the one of its name, and a variable doesn't" {
+  source = `fn main() {;let pop = [4];print(push(), pop(pop), pop);};fn push() {;return 1;}`
+  expect run_source(source, 9).output == "1 4 []\n"
+}
+
+// Here `xs` is `[1]`, and `n` is 5.
+fn error_in(statement: Str) -> Text {
+  ending = run_source("fn main() \{;let xs = [1];let n = 5;{statement};}", 9).ending
+  if ending is :fault(3, message) { message } else { "none" }
+}
+
+// All operands are worked out, and then checked from left to right.
+test error_in {
+  "print([xs, 1 / 0])"      => "division by zero"
+  "print(n[1 / 0])"         => "division by zero"
+  "print(n[true])"          => "expected a list, but got a number"
+  "print(xs[xs])"           => "expected a number, but got a list"
+  "print(xs[pop(xs) - 1])"  => "position 0 is outside a list of length 0"
+  "n[true] = 1 / 0"         => "division by zero"
+  "n[true] = xs"            => "expected a list, but got a number"
+  "xs[true] = xs"           => "expected a number, but got true or false"
+  "xs[1] = xs"              => "position 1 is outside a list of length 1"
+  "xs[0] = xs"              => "a list can't hold a list"
+  "xs[1] = push(xs, 2)"     => "none"
+  "push(n, 1 / 0)"          => "division by zero"
+  "push(n, xs)"             => "expected a list, but got a number"
+  "push(xs, xs)"            => "a list can't hold a list"
+  `len("abc")`              => "expected a list, but got text"
+  "pop(true)"               => "expected a list, but got true or false"
+  "print(pop(xs), pop(xs))" => "can't pop from an empty list"
+}
+
 // Compares all that a student sees of a made-up program's run with the model's.
 fn compare_with_model(seed: u64, budget: Size, max_places: Size = 10_000_000) -> Ending {
   sample = Sample.new(seed)

@@ -152,6 +152,12 @@ fn Parser.read_call_or_assignment(self, edit input: Scanner) -> List<Op> {
   if input.eat_token("(") {
     expressions.compile_call(name, start, edit input, @names, edit code)
     code.push(:discard)
+  } else if input.eat_token("[") {
+    code.push(:load(@names.slot(name, input, start)))
+    expressions.compile_position(edit input, @names, edit code)
+    expect_symbol(edit input, "=")
+    expressions.compile(edit input, @names, edit code)
+    code.push(:replace_item)
   } else {
     expect_symbol(edit input, "=")
     slot = @names.slot(name, input, start)

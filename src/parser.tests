@@ -54,6 +54,9 @@ test "a mistake in how blocks nest" {
 test "a mistake in a statement" {
   expect complaint_in_main("if true") == "2:8: expected `\{`"
   expect complaint_in_main(`if 1 = 1 {`) == "2:6: to compare two values, write `==`"
+  expect complaint_in_main("xs[0] = 1") == "2:1: there's no variable `xs` here"
+  expect complaint_in_main("let xs = [];xs[0][0] = 1") == "3:6: expected `=`"
+  expect complaint_in_main("[1][0] = 1") == "2:1: expected a statement"
   expect complaint_in_main("1 + 1") == "2:1: expected a statement"
   expect complaint_in_main(`if true { return }`)
     == "2:11: expected the end of the line, since each statement has a line to itself"

@@ -4,6 +4,13 @@ import ./lists { Lists }
 import ./output { Line, Printed }
 import ./values { Operator, Value }
 
+// These are written like calls, but they're part of their line, and cost no fuel.
+pub table Builtin | parameter_count: Size {
+  len             | 1
+  push            | 2
+  pop             | 1
+}
+
 // A line's code is a list of these, for a stack machine. It can only skip forward.
 pub type Op =
   | push(Value)
@@ -16,6 +23,9 @@ pub type Op =
   | skip_if(when: Bool, count: Size)  // Keeps the top value if it skips, and else drops it.
   | require_truth
   | make_list(count: Size)
+  | read_item
+  | replace_item
+  | builtin(Builtin)
   | call(function: Size)
   | print(count: Size)
   | test
@@ -120,6 +130,20 @@ pub fn Workspace.run(edit self, code: [Op]) -> Outcome {
         @stack.truncate(first)
         @stack.push(list)
       }
+      :read_item => {
+        position = @pop()
+        list = @pop()
+        @stack.push(@lists.item(list, position))
+        @lists.release(list)
+      }
+      :replace_item => {
+        value = @pop()
+        position = @pop()
+        list = @pop()
+        @lists.replace(list, position, value)
+        @lists.release(list)
+      }
+      :builtin(builtin) => @run_builtin(builtin)
       :call(function) => {
         @resume_at = at
         return :call(function)
@@ -131,6 +155,21 @@ pub fn Workspace.run(edit self, code: [Op]) -> Outcome {
   }
 
   :done
+}
+
+fn Workspace.run_builtin(edit self, builtin: Builtin) {
+  first = @stack.size - builtin.parameter_count
+  value: Value = match builtin {
+    :len => :number(@lists.length(@stack[first]))
+    :push => {
+      @lists.push(@stack[first], @stack[first + 1])
+      :nothing
+    }
+    :pop => @lists.pop(@stack[first])
+  }
+
+  @drop_from(first)
+  @stack.push(value)
 }
 
 fn Workspace.pop_line(edit self, count: Size) -> Line {
