@@ -12,11 +12,15 @@ type Loop { node: Size, breaks: List<Size> = [] }
 // An `if` with its `else if`s. `test` is the latest condition's node, until there's an `else`.
 type Choice { test: Size?, outer_floor: Size, outer_heat: Int }
 
+// How many variables are in scope as a node's line starts, and as it ends.
+data Scope { before: Size = 0, after: Size = 0 }
+
 // `loose` has the edges that don't have an end yet. Those from `floor` on lead to the next
 // statement, and those below it are from earlier arms of an `if`, and wait for it to close.
 pub type Builder {
   nodes: List<Node> = [],
   is_root: List<Bool> = [],
+  scopes: List<Scope> = [],
   edges: List<Edge> = [],
   openings: List<Opening?> = [],
   functions: List<Function> = [],
@@ -31,10 +35,32 @@ pub type Builder {
 pub fn Builder.new() -> Builder { Builder {} }
 
 pub fn Builder.finish(take self, main: Size) -> Program {
+  @forget_closed_variables()
   Builder { nodes, is_root, edges, openings, functions, .. } = take self
 
   // allow(slow-guard): the graph's shape is checked once for each program, in one pass.
   Program { graph: Graph { is_root, edges }, nodes, openings, functions, main }
+}
+
+// A `}` has no code, so it's the next line to run that lets go of a block's variables. There's one
+// such line for falling out of a block, one for `break` and one for `continue`, so the work that
+// this adds is in proportion to the number of variables.
+fn Builder.forget_closed_variables(edit self) {
+  var arriving = List.filled(@nodes.size, Size(0))
+  for edge in @edges {
+    arriving[edge.to] = max(arriving[edge.to], @scopes[edge.from].after)
+  }
+
+  for node, scope in @scopes {
+    if not @is_root[node] and arriving[node] > scope.before {
+      @nodes[node].code.insert(0, :forget(scope.before, arriving[node]))
+    }
+  }
+}
+
+// Says how many variables are in scope around the statement or condition that was added last.
+pub fn Builder.set_scope(edit self, before: Size, after: Size) {
+  @scopes[@scopes.size - 1] = Scope { before, after }
 }
 
 pub fn Builder.begin_function(edit self, line: Size) {
@@ -142,6 +168,7 @@ fn Builder.add_node(edit self, line: Size, take code: List<Op>) -> Size {
   next = @add_edge(node)
   @nodes.push(Node { line, rank: line, code, next, otherwise: none })
   @is_root.push(false)
+  @scopes.push(Scope {})
   node
 }
 

@@ -5,11 +5,11 @@ import ./printing { text_of }
 data Seen { ending: Ending, spent: Size, counts: List<Int>, output: Text = "" }
 
 // Here `;` stands for a line break.
-fn run_source(source: Str, budget: Size) -> Seen {
+fn run_source(source: Str, budget: Size, max_list_places: Size = 2_000_000) -> Seen {
   text = source.replace(";", "\n")
   var output = ""
   ran = run(
-    rewriter.rewrite(parser.parse(text.lines())),
+    rewriter.rewrite(Program { ..parser.parse(text.lines()), max_list_places }),
     budget,
     line => output.add("{text_of(line)}\n"),
   )
@@ -109,6 +109,38 @@ test error_in {
   `len("abc")`              => "expected a list, but got text"
   "pop(true)"               => "expected a list, but got true or false"
   "print(pop(xs), pop(xs))" => "can't pop from an empty list"
+}
+
+// The lowest limit on the lists' places at which this body of `main` finishes.
+fn places_for(body: Str) -> Int {
+  source = `fn same(x) {;return x;};fn drop(x) {;x = 0;return [1, 2];};fn main() {;` + body + ";}"
+  for limit in 0..99 {
+    ending = run_source(source, 99, limit).ending
+    if ending is :finished { return limit }
+    expect ending is :fault(_, "the lists need too much memory")
+  }
+
+  panic("it never finishes")
+}
+
+// A list keeps its places only while a variable in scope or an operand holds it.
+test places_for {
+  `let a = [1, 2];let b = a;let c = same(b)`  => 3
+  `let a = [1, 2];pop(a);let b = []`          => 3
+  `let a = [1, 2];a = [3, 4]`                 => 6
+  `let a = [1, 2];a = 0;a = [3, 4]`           => 3
+  `print([1, 2]);same([1, 2]);len([1, 2]);print([1, 2][0], pop([1, 2]), [1, 2])` => 3
+  `print([1, 2], [3, 4])`                     => 6
+  `push([1, 2], 3);let a = [1, 2, 3]`         => 4
+  `print([1, 2][len([3]) - 1])`               => 5
+  `drop([1, 2])`                              => 3
+  `let a = [1, 2];drop(a)`                    => 6
+  `if true {;let a = [1, 2];};let b = [3, 4]` => 3
+  `if false {;} else if true {;let a = 0;let b = [1, 2];} else {;};drop(0)` => 3
+  `let a = 0;if true {;let b = [1, 2];a = b;};let c = []` => 4
+  `while true {;if true {;let a = [1, 2];break;};};let b = [3, 4]` => 3
+  `let n = 0;while n < len([1, 2]) {;n = n + 1;let a = [1, 2];}` => 3
+  `let n = 0;while n < len([1, 2]) {;n = n + 1;if true {;let a = [1, 2];continue;};}` => 3
 }
 
 // Compares all that a student sees of a made-up program's run with the model's.

@@ -101,6 +101,7 @@ fn Parser.read_function(edit self, line: Size, edit input: Scanner) {
 fn Parser.read_statement(edit self, line: Size, edit input: Scanner) {
   start = input.offset()
   before_word = copy input
+  outer_variables = @variables.size
   var code = List<Op>()
   match input.eat_while(name_chars) {
     "if" => {
@@ -143,6 +144,8 @@ fn Parser.read_statement(edit self, line: Size, edit input: Scanner) {
       @builder.add_statement(line, @read_call_or_assignment(edit input))
     }
   }
+
+  @builder.set_scope(outer_variables, @variables.size)
 }
 
 fn Parser.read_call_or_assignment(self, edit input: Scanner) -> List<Op> {
@@ -191,6 +194,7 @@ fn Parser.read_closing(edit self, line: Size, edit input: Scanner) {
     fail input.error_at(start, "this `else` has no `if`")
   } else if input.eat_keyword("if", name_chars) {
     @builder.add_else_if(line, @read_condition(edit input))
+    @builder.set_scope(@variables.size, @variables.size)
     @open_block(:if_arm, line, edit input)
   } else {
     @builder.add_else(line)

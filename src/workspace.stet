@@ -16,6 +16,7 @@ pub type Op =
   | push(Value)
   | load(slot: Size)
   | store(slot: Size)
+  | forget(first: Size, end: Size)  // Empties these slots, so that they hold no list.
   | discard
   | negate
   | invert
@@ -111,6 +112,7 @@ pub fn Workspace.run(edit self, code: [Op]) -> Outcome {
         @stack.push(@stack[@base + slot])
       }
       :store(slot) => @set(slot, @pop())
+      :forget(first, end) => for slot in first..end { @set(slot, :nothing) }
       :discard => @lists.release(@pop())
       :negate => @stack.push(@pop().negated())
       :invert => @stack.push(:truth(not @pop().as_truth()))
