@@ -144,11 +144,16 @@ test places_for {
 }
 
 // Compares all that a student sees of a made-up program's run with the model's.
-fn compare_with_model(seed: u64, budget: Size, max_places: Size = 10_000_000) -> Ending {
+fn compare_with_model(
+  seed: u64,
+  budget: Size,
+  max_places: Size = 10_000_000,
+  max_list_places: Size = 2_000_000,
+) -> Ending {
   sample = Sample.new(seed)
-  expected = sample.run(budget, max_places)
+  expected = sample.run(budget, max_places, max_list_places)
   parsed = parser.parse(sample.lines.map(line => line[..]))
-  rewritten = rewriter.rewrite(Program { ..parsed, max_places })
+  rewritten = rewriter.rewrite(Program { ..parsed, max_places, max_list_places })
   var output = List<Text>()
   ran = run(rewritten, budget, line => output.push(text_of(line)))
   var counts = List.filled(sample.lines.size, 0)
@@ -175,6 +180,12 @@ test "a run matches the model at every small limit on places" (seed: u64, budget
   for max_places in 0..40 { _ = compare_with_model(seed, fuel, max_places) }
 }
 
+test "a run matches the model at every small limit on the lists' places" (seed: u64, budget: u8) {
+  for max_list_places in 0..30 {
+    _ = compare_with_model(seed, budget, max_list_places: max_list_places)
+  }
+}
+
 test "the made-up programs end in every way" {
   endings = List.filled_by(1000, seed => compare_with_model(u64(seed), 200))
   expect endings.count(ending => ending is :finished) > 300
@@ -183,6 +194,9 @@ test "the made-up programs end in every way" {
 
   cramped = List.filled_by(1000, seed => compare_with_model(u64(seed), 200, max_places: 12))
   expect cramped.count(ending => ending is :out_of_places(_)) > 50
+
+  crowded = List.filled_by(1000, seed => compare_with_model(u64(seed), 200, max_list_places: 8))
+  expect crowded.count(ending => ending is :fault(_, "the lists need too much memory")) > 50
 }
 
 // These are the programs that the test above compares, and only the lines that really run count.
@@ -199,13 +213,15 @@ test "the made-up programs use the whole language" {
 
   starts = [
     "let ", "a = ", "f1(", "main()", "print()", "return\n", "return ", "if ", "} else if ",
-    "while ", "break", "continue", "fn f1()", "fn f1(a, b, fuel)",
+    "while ", "break", "continue", "fn f1()", "fn f1(a, b, fuel)", "a[", "push(", "pop(",
   ]
   for start in starts { expect ran.contains("\n{start}") }
 
   for operator in ["or", "and", "not", "==", "!=", "<", "<=", ">", ">=", "+", "-", "*", "/", "%"] {
     expect ran.contains(" {operator} ")
   }
+
+  for part in ["[]", "][", ")[", " len(", " pop(", "return ["] { expect ran.contains(part) }
 
   expect ran.contains("(-") and ran.contains(`"tea"`)
 

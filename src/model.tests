@@ -5,13 +5,13 @@ import random { Rng }
 const function_count = 4
 
 // There are few names, so that a later block often declares one again.
-const variable_names: List<Text> = ["a", "b", "fuel", "count", "iffy", "f0"]
+const variable_names: List<Text> = ["a", "b", "fuel", "count", "iffy", "f0", "pop"]
 const texts: List<Text> = ["", "tea", `} # é {`]
 const arithmetic: List<Text> = ["+", "-", "*", "/", "%"]
 const orderings: List<Text> = ["<", "<=", ">", ">="]
 
-type Kind = number | truth | text | nothing
-type Value = number(Int) | truth(Bool) | text(Text) | nothing
+type Kind = number | truth | text | nothing | list
+type Value = number(Int) | truth(Bool) | text(Text) | nothing | list(Size)
 
 type Expression =
   | literal(Value)
@@ -19,12 +19,16 @@ type Expression =
   | prefix(Text, Expression)
   | infix(Expression, Text, Expression)
   | call(function: Size, List<Expression>)
+  | list(List<Expression>)
+  | item(Expression, position: Expression)
+  | builtin(Text, List<Expression>)
 
 data Arm { line: Size, condition: Expression, body: List<Line> }
 
 // With no `else`, `last_line` is the closing `}`, and `last_body` is empty.
 type Statement =
   | assign(variable: Text, Expression)
+  | replace(variable: Text, position: Expression, Expression)
   | evaluate(Expression)
   | print(List<Expression>)
   | choose(arms: List<Arm>, last_line: Size, last_body: List<Line>)
@@ -79,9 +83,10 @@ fn Sample.write(edit self, text: Str) -> Size {
 fn Sample.pick(edit self, choices: [Text]) -> Text { choices[@rng.below(choices.size)] }
 
 fn Sample.kind(edit self) -> Kind {
-  match @rng.below(6) {
+  match @rng.below(8) {
     0 => :truth
     1 => :text
+    2..=3 => :list
     else => :number
   }
 }
@@ -122,7 +127,7 @@ fn Sample.statements(edit self, depth: Int, is_in_loop: Bool) -> List<Line> {
 }
 
 fn Sample.statement(edit self, depth: Int, is_in_loop: Bool) -> Statement {
-  match @rng.below(20) {
+  match @rng.below(23) {
     0..=2 if depth < 3 => @choice(depth, is_in_loop)
     3..=4 if depth < 3 => {
       condition = @expression(:truth, 0)
@@ -150,7 +155,39 @@ fn Sample.statement(edit self, depth: Int, is_in_loop: Bool) -> Statement {
       _ = @write(@source(call))
       :evaluate(call)
     }
+    15..=17 if @operand(:list) is :variable(name) => @list_change(name)
     else => @assignment()
+  }
+}
+
+fn Sample.list_change(edit self, name: Text) -> Statement {
+  if @rng.below(3) == 0 {
+    (position, item) = (@position(0), @item(0))
+    _ = @write("{name}[{@source(position)}] = {@source(item)}")
+    return :replace(name, position, item)
+  }
+
+  list = @expression(:list, 0)
+  call: Expression = if @rng.below(3) == 0 {
+    :builtin("pop", [list])
+  } else {
+    :builtin("push", [list, @item(0)])
+  }
+
+  _ = @write(@source(call))
+  :evaluate(call)
+}
+
+// Most items are numbers, and most positions are low, so that many programs go on.
+fn Sample.item(edit self, depth: Int) -> Expression {
+  @expression(if @rng.below(12) == 0 { @kind() } else { :number }, depth + 1)
+}
+
+fn Sample.position(edit self, depth: Int) -> Expression {
+  match @rng.below(8) {
+    0 => @expression(:number, depth + 1)
+    1..=2 => :infix(@expression(:number, depth + 1), "%", :literal(:number(2)))
+    else => :literal(:number(0))
   }
 }
 
@@ -218,6 +255,9 @@ fn Sample.expression(edit self, wanted: Kind, depth: Int) -> Expression {
   match (kind, @rng.below(12)) {
     (:number, 0) => :prefix("-", @expression(:number, depth + 1))
     (:number, 1..=4) => @infix(@pick(arithmetic), :number, depth)
+    (:number, 5) => :item(@expression(:list, depth + 1), @position(depth))
+    (:number, 6) => :builtin(@pick(["len", "len", "pop"]), [@expression(:list, depth + 1)])
+    (:list, 0..=2) => :list(List.filled_by(@rng.below(5), _ => @item(depth)))
     (:truth, 0) => :prefix("not ", @expression(:truth, depth + 1))
     (:truth, 1..=2) => @infix(@pick(["and", "or"]), :truth, depth)
     (:truth, 3..=4) => @infix(@pick(["==", "!="]), @kind(), depth)
@@ -233,6 +273,10 @@ fn Sample.infix(edit self, operator: Text, kind: Kind, depth: Int) -> Expression
 fn Sample.operand(edit self, kind: Kind) -> Expression {
   names = @scope.filter(variable => variable.kind == kind).map(variable => variable.name)
   if not names.is_empty() and @rng.below(3) > 0 { return :variable(@pick(names)) }
+  if kind == :list {
+    return :list(List.filled_by(1 + @rng.below(3), _ => @operand(:number)))
+  }
+
   :literal(match kind {
     :truth => :truth(@rng.below(2) == 0)
     :text => :text(@pick(texts))
@@ -253,9 +297,12 @@ table tightness(operator: Str) -> Int {
 fn Sample.source(self, expression: Expression, floor: Int = 0) -> Text {
   (level, text) = match expression {
     :literal(:text(text)) => return "\"{text}\""
-    :literal(value) => return value.printed()
+    :literal(value) => return value.printed([])
     :variable(name) => return name
     :call(function, arguments) => return "{@definitions[function].name}({@sources(arguments)})"
+    :list(items) => return "[{@sources(items)}]"
+    :item(list, position) => return "{@source(list, 8)}[{@source(position)}]"
+    :builtin(name, arguments) => return "{name}({@sources(arguments)})"
     :prefix(operator, operand) => {
       level = if operator == "-" { 7 } else { 3 }
       (level, "{operator}{@source(operand, level)}")
@@ -272,24 +319,35 @@ fn Sample.source(self, expression: Expression, floor: Int = 0) -> Text {
 
 fn Sample.sources(self, items: [Expression]) -> Text { items.map(item => @source(item)).join(", ") }
 
-fn Value.printed(self) -> Text {
+fn Value.printed(self, lists: [List<Value>]) -> Text {
   match self {
     :number(number) => "{number}"
     :truth(truth) => "{truth}"
     :text(text) => text
     :nothing => "nothing"
+    :list(id) => {
+      words = lists[id].map(item => {
+        if item is :text(text) { "\"{text}\"" } else { item.printed(lists) }
+      })
+
+      "[{words.join(", ")}]"
+    }
   }
 }
 
 pub type Stop = no_fuel(line: Size) | error(line: Size)
 
 // `entries` counts how often each line's block was entered. An `if` with no `else` has an empty one
-// at its `}`. `places` is how many the unfinished calls hold.
+// at its `}`. `places` is how many the unfinished calls hold. `lists` has every list that was ever
+// made, and `held` has all values in use but the innermost call's variables.
 pub data Tally {
   budget: Int,
   max_places: Int,
+  max_list_places: Int,
   spent: Int = 0,
   places: Int = 0,
+  lists: List<List<Value>> = [],
+  held: List<Value> = [],
   counts: List<Int>,
   entries: List<Int>,
   output: List<Text> = [],
@@ -299,9 +357,14 @@ pub data Tally {
 type Flow = onward | broke | continued | returned(Value)
 type Variables = Map<Text, Value>
 
-pub fn Sample.run(self, budget: Int, max_places: Int = 10_000_000) -> Tally {
+pub fn Sample.run(
+  self,
+  budget: Int,
+  max_places: Int = 10_000_000,
+  max_list_places: Int = 2_000_000,
+) -> Tally {
   zeros = List.filled(@lines.size, 0)
-  var tally = Tally { budget, max_places, counts: zeros, entries: zeros }
+  var tally = Tally { budget, max_places, max_list_places, counts: zeros, entries: zeros }
   _ = tally.call(self, 0, []) catch stop {
     tally.stop = stop
     :nothing
@@ -333,12 +396,15 @@ fn Tally.call(edit self, sample: Sample, function: Size, arguments: [Value]) -> 
 }
 
 fn Tally.block(edit self, sample: Sample, body: [Line], edit variables: Variables) -> Flow {
+  outer_names = variables.keys()
+  var flow = Flow.onward
   for line in body {
     flow = @statement(sample, line, edit variables)
-    if flow is not :onward { return flow }
+    if flow is not :onward { break }
   }
 
-  :onward
+  variables.retain((name, _) => outer_names.has(name))
+  flow
 }
 
 fn Tally.statement(edit self, sample: Sample, line: Line, edit variables: Variables) -> Flow {
@@ -349,9 +415,15 @@ fn Tally.statement(edit self, sample: Sample, line: Line, edit variables: Variab
       value = @value(sample, expression, at, variables)
       variables[name] = value
     }
+    :replace(name, position, item) => {
+      operands = @values(sample, [:variable(name), position, item], at, variables)
+      [:list(id), :number(index), value] = operands else fail Stop.error(at)
+      if @lists[id].get(index) is none or value is :list(_) { fail Stop.error(at) }
+      @lists[id][index] = value
+    }
     :evaluate(call) => _ = @value(sample, call, at, variables)
     :print(items) => {
-      printed = @values(sample, items, at, variables).map(value => value.printed())
+      printed = @values(sample, items, at, variables).map(value => value.printed(@lists))
       @output.push(printed.join(" "))
     }
     :leave_loop => return :broke
@@ -396,7 +468,27 @@ fn Tally.value(edit self, sample: Sample, of: Expression, at: Size, variables: V
   match of {
     :literal(value) => value
     :variable(name) => variables[name]
-    :call(function, arguments) => @call(sample, function, @values(sample, arguments, at, variables))
+    :call(function, arguments) => {
+      passed = @values(sample, arguments, at, variables)
+      @held.extend(variables.values())
+      value = @call(sample, function, passed)
+      @held.truncate(@held.size - variables.size)
+      value
+    }
+    :list(items) => {
+      values = @values(sample, items, at, variables)
+      if values.any(value => value is :list(_)) { fail Stop.error(at) }
+      @lists.push(values)
+      @check_list_places(@lists.size - 1, at, variables)
+      :list(@lists.size - 1)
+    }
+    :item(list, position) => {
+      operands = @values(sample, [list, position], at, variables)
+      [:list(id), :number(index)] = operands else fail Stop.error(at)
+      @lists[id].get(index) else fail Stop.error(at)
+    }
+    :builtin(name, arguments) =>
+      @builtin(name, @values(sample, arguments, at, variables), at, variables)
     :prefix("-", operand) =>
       combine(:number(0), "-", @value(sample, operand, at, variables)) else fail Stop.error(at)
     :prefix(_, operand) => :truth(not @holds(sample, operand, at, variables))
@@ -411,6 +503,26 @@ fn Tally.value(edit self, sample: Sample, of: Expression, at: Size, variables: V
   }
 }
 
+fn Tally.builtin(edit self, name: Str, operands: [Value], at: Size, variables: Variables) -> Value {
+  :list(id) = operands[0] else fail Stop.error(at)
+  if name == "len" { return :number(@lists[id].size) }
+  if name == "pop" { return @lists[id].pop() else fail Stop.error(at) }
+  if operands[1] is :list(_) { fail Stop.error(at) }
+  @lists[id].push(operands[1])
+  @check_list_places(id, at, variables)
+  :nothing
+}
+
+// Looks for every list that's still held, now that one has been made or has grown.
+fn Tally.check_list_places(self, grown: Size, at: Size, variables: Variables) {
+  var ids = Set.of([grown])
+  for value in @held + variables.values() {
+    if value is :list(id) { ids.add(id) }
+  }
+
+  if ids.keys().sum(id => 1 + @lists[id].size) > @max_list_places { fail Stop.error(at) }
+}
+
 // Each value holds a place while the later ones are worked out.
 fn Tally.values(
   edit self,
@@ -419,14 +531,14 @@ fn Tally.values(
   at: Size,
   variables: Variables,
 ) -> List<Value> {
-  var values = List<Value>()
   for item in items {
-    values.push(@value(sample, item, at, variables))
+    value = @value(sample, item, at, variables)
+    @held.push(value)
     @places += 1
   }
 
   @places -= items.size
-  values
+  @held.split_off(@held.size - items.size)
 }
 
 // Returns none for an error.
