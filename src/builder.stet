@@ -7,7 +7,7 @@ import ./workspace { Op }
 const loop_heat = 3
 const choice_heat = -1
 
-type Loop { node: Size, breaks: List<Size> = [] }
+type Loop { node: Size, break_code: List<Op>, breaks: List<Size> = [] }
 
 // An `if` with its `else if`s. `test` is the latest condition's node, until there's an `else`.
 type Choice { test: Size?, outer_floor: Size, outer_heat: Int }
@@ -88,7 +88,7 @@ pub fn Builder.add_return(edit self, line: Size, take code: List<Op>) {
 pub fn Builder.is_in_loop(self) -> Bool { not @loops.is_empty() }
 
 pub fn Builder.add_break(edit self, line: Size) {
-  node = @add_node(line, [])
+  node = @add_node(line, @loops[@loops.size - 1].break_code)
   @loops[@loops.size - 1].breaks.push(@nodes[node].next)
 }
 
@@ -97,14 +97,19 @@ pub fn Builder.add_continue(edit self, line: Size) {
   @edges[@nodes[node].next].to = @loops[@loops.size - 1].node
 }
 
-pub fn Builder.begin_loop(edit self, line: Size, take condition: List<Op>) {
+pub fn Builder.begin_loop(
+  edit self,
+  line: Size,
+  take condition: List<Op>,
+  take break_code: List<Op> = [],
+) {
   node = @add_test(line, condition, loop_heat)
   @nodes[node].is_loop = true
-  @loops.push(Loop { node })
+  @loops.push(Loop { node, break_code })
 }
 
 pub fn Builder.end_loop(edit self, line: Size) {
-  Loop { node, breaks } = @loops.pop() else panic("a loop is open")
+  Loop { node, breaks, .. } = @loops.pop() else panic("a loop is open")
   @join_loose(node)
   @nodes[node].rank = line
   @heat -= loop_heat

@@ -8,8 +8,8 @@ const digits = ascii_set("0123456789")
 pub const name_chars = ascii_set_where(c => c is 'a'..='z' | 'A'..='Z' | '0'..='9' | '_')
 
 const keywords: List<Text> = [
-  "and", "break", "continue", "else", "false", "fn", "if", "let", "not", "or", "print", "return",
-  "true", "while",
+  "and", "break", "continue", "else", "false", "fn", "for", "if", "in", "let", "not", "or", "print",
+  "return", "true", "while",
 ]
 
 pub data Signature { index: Size, parameter_count: Size }

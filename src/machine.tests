@@ -84,6 +84,29 @@ test "a student's function replaces the one of its name, and a variable doesn't"
   expect run_source(source, 9).output == "1 4 []\n"
 }
 
+fn output_of(body: Str) -> Text {
+  run_source("fn main() \{;{body};}", 99).output.replace("\n", ";")
+}
+
+test output_of {
+  `for i in 3..1 {;print(i);}`                                     => ""
+  `for i in 9223372036854775806..9223372036854775807 {;print(i);}` => "9223372036854775806;"
+  `let xs = [1, 2];for x in xs {;xs[1] = 7;print(x);}`             => "1;7;"
+  `let xs = [1, 2, 3];for x in xs {;print(x, pop(xs), pop(xs));}`  => "1 3 2;"
+
+  // A loop starts afresh, whatever was in its slots.
+  `for i in 0..9 {;break;};for j in 5..7 {;print(j);}`             => "5;6;"
+  `for i in 0..2 {;};for j in 5..7 {;print(j);}`                   => "5;6;"
+  `for i in 0..2 {;for j in 5..9 {;print(j);break;};}`             => "5;5;"
+  `if true {;let a = 9;let b = 0;};for j in 5..7 {;print(j);}`     => "5;6;"
+}
+
+test "a `for` over every number is stopped, and is counted as a `while` is" {
+  header = each("for i in -9223372036854775808..9223372036854775807", "while true")
+  expect run_source("fn main() \{;{header} \{;print();};print();}", 3)
+    == Seen { ending: :out_of_fuel(1), spent: 3, counts: [1, 3, 2, 0], output: "\n\n" }
+}
+
 // Here `xs` is `[1]`, and `n` is 5.
 fn error_in(statement: Str) -> Text {
   ending = run_source("fn main() \{;let xs = [1];let n = 5;{statement};}", 9).ending
@@ -108,6 +131,10 @@ test error_in {
   "push(xs, xs)"            => "a list can't hold a list"
   `len("abc")`              => "expected a list, but got text"
   "pop(true)"               => "expected a list, but got true or false"
+  `for x in n {;}`          => "expected a list, but got a number"
+  `for i in xs..1 / 0 {;}`  => "division by zero"
+  `for i in xs..true {;}`   => "expected a number, but got a list"
+  `for i in n..true {;}`    => "expected a number, but got true or false"
   "print(pop(xs), pop(xs))" => "can't pop from an empty list"
 }
 
@@ -123,19 +150,24 @@ fn places_for(body: Str) -> Int {
   panic("it never finishes")
 }
 
-// A list keeps its places only while a variable in scope or an operand holds it.
+// A list keeps its places only while a variable in scope, a `for` or an operand holds it.
 test places_for {
-  `let a = [1, 2];let b = a;let c = same(b)`  => 3
-  `let a = [1, 2];pop(a);let b = []`          => 3
-  `let a = [1, 2];a = [3, 4]`                 => 6
-  `let a = [1, 2];a = 0;a = [3, 4]`           => 3
+  `let a = [1, 2];let b = a;let c = same(b)`       => 3
+  `let a = [1, 2];pop(a);let b = []`               => 3
+  `let a = [1, 2];a = [3, 4]`                      => 6
+  `let a = [1, 2];a = 0;a = [3, 4]`                => 3
   `print([1, 2]);same([1, 2]);len([1, 2]);print([1, 2][0], pop([1, 2]), [1, 2])` => 3
-  `print([1, 2], [3, 4])`                     => 6
-  `push([1, 2], 3);let a = [1, 2, 3]`         => 4
-  `print([1, 2][len([3]) - 1])`               => 5
-  `drop([1, 2])`                              => 3
-  `let a = [1, 2];drop(a)`                    => 6
-  `if true {;let a = [1, 2];};let b = [3, 4]` => 3
+  `print([1, 2], [3, 4])`                          => 6
+  `push([1, 2], 3);let a = [1, 2, 3]`              => 4
+  `print([1, 2][len([3]) - 1])`                    => 5
+  `for x in [1, 2] {;let a = [x];}`                => 5
+  `let a = [1, 2];for x in a {;a = 0;let b = [];}` => 4
+  `for x in [1, 2] {;};for x in [3, 4] {;break;};for x in [5, 6] {;}` => 3
+  `for i in 0..2 {;i = [1, 2];};let a = [3, 4]`    => 3
+  `if true {;let a = [];let b = [];let c = [];let d = [];};for x in [1, 2, 3] {;}` => 4
+  `drop([1, 2])`                                   => 3
+  `let a = [1, 2];drop(a)`                         => 6
+  `if true {;let a = [1, 2];};let b = [3, 4]`      => 3
   `if false {;} else if true {;let a = 0;let b = [1, 2];} else {;};drop(0)` => 3
   `let a = 0;if true {;let b = [1, 2];a = b;};let c = []` => 4
   `while true {;if true {;let a = [1, 2];break;};};let b = [3, 4]` => 3

@@ -3,7 +3,7 @@ import scan { Scanner }
 import ./builder { Builder }
 import ./expressions { Names, Signature, name_chars, read_list, read_name, token_start }
 import ./program { Program }
-import ./workspace { Op }
+import ./workspace { ForSlots, Op }
 
 // Why a program can't be run. Only a missing `main` has no position.
 pub data Mistake { position: scan.Position?, message: Text }
@@ -112,6 +112,7 @@ fn Parser.read_statement(edit self, line: Size, edit input: Scanner) {
       @builder.begin_loop(line, @read_condition(edit input))
       @open_block(:loop_body, line, edit input)
     }
+    "for" => return @read_for(line, edit input)
     "break" if @builder.is_in_loop() => @builder.add_break(line)
     "continue" if @builder.is_in_loop() => @builder.add_continue(line)
     "break" | "continue" => fail input.error_at(start, "this isn't inside a loop")
@@ -146,6 +147,35 @@ fn Parser.read_statement(edit self, line: Size, edit input: Scanner) {
   }
 
   @builder.set_scope(outer_variables, @variables.size)
+}
+
+// Entering the loop and looking for a next value are one line's code, so that a `for` has the same
+// flow graph as a `while`.
+fn Parser.read_for(edit self, line: Size, edit input: Scanner) {
+  name = @read_new_name(edit input)
+  if not input.eat_keyword("in", name_chars) { fail input.error("expected `in`") }
+  slots = ForSlots { source: @variables.size }
+
+  // On entry, the slots may still hold the variables of a block that has just closed.
+  forget = Op.forget(slots.source, slots.end())
+  var entry: List<Op> = [forget]
+  expressions.compile(edit input, @names, edit entry)
+  if input.eat_token("..") {
+    expressions.compile(edit input, @names, edit entry)
+    entry.push(:begin_range(slots))
+  } else {
+    entry.push(:begin_list(slots))
+  }
+
+  var code: List<Op> = [:skip_if_begun(slots, entry.size)]
+  code.append(entry)
+  code.push(:next_turn(slots))
+  @builder.begin_loop(line, code, break_code: [forget])
+  @builder.set_scope(slots.end(), slots.end())
+  @open_block(:loop_body, line, edit input)
+
+  // No student can write the first two names.
+  for variable in ["$source{line}", "$cursor{line}", name] { _ = @declare(variable) }
 }
 
 fn Parser.read_call_or_assignment(self, edit input: Scanner) -> List<Op> {

@@ -64,6 +64,26 @@ test "a mistake in a statement" {
     == "2:507: this expression is nested too deeply"
 }
 
+test "a `for` is three variables in its block, of which the student can name one" {
+  found = parsed(`fn main() {;let a = 1;for i in 0..a {;let b = i;};for i in [] {;};}`)
+  expect found.functions[0].variable_count == 5
+  expect complaint_in_main(`for i in 0..i {;}`) == "2:13: there's no variable `i` here"
+  expect complaint_in_main(`for i in 0..3 {;};print(i)`) == "4:7: there's no variable `i` here"
+  expect complaint_in_main(`let i = 0;for i in [] {;}`) == "3:5: there's already a variable `i`"
+  expect complaint_in_main(`for i in [] {;let i = 0;}`) == "3:5: there's already a variable `i`"
+  expect complaint_in_main(`for i in [] {;print($cursor1);}`)
+    == "3:7: `$` is only for what the rewriter adds"
+}
+
+test "a mistake in a `for`" {
+  expect complaint_in_main(`for i 0..3 {`) == "2:7: expected `in`"
+  expect complaint_in_main(`for i in 0.. {`) == "2:14: expected a value"
+  expect complaint_in_main(`for i in 0..3..5 {`) == "2:14: expected `\{`"
+  expect complaint_in_main(`for i in [] {;} else {`) == "3:3: this `else` has no `if`"
+  word = each("for", "in")
+  expect complaint_in_main("let {word} = 1") == "2:5: expected a name, but `{word}` is a keyword"
+}
+
 test "a student can't name a counter or the fuel" {
   line = each("$count[0] += 1", "$fuel()", "let $fuel = 9", "print($count[0])", "fn $fuel() \{")
   expect complaint_in_main(line).ends_with("`$` is only for what the rewriter adds")

@@ -2,7 +2,13 @@
 // bounded amount of time and memory. A list is only an id here, and lists.stet has its items.
 
 // A function that returns no value gives `nothing`.
-pub type Value = number(Int) | truth(Bool) | text(Frozen<Text>) | nothing | list(id: Size)
+pub type Value =
+  | number(Int)
+  | truth(Bool)
+  | text(Frozen<Text>)
+  | nothing
+  | list(id: Size)
+  | cursor(next: Int)  // Where an unfinished `for` has got to. No expression gives one.
 
 // A mistake that only shows when the program runs.
 pub data Fault { message: Text }
@@ -38,7 +44,7 @@ pub fn Value.print_to(self, edit line: Text) {
     :truth(truth) => line.add("{truth}")
     :text(text) => line.add(text)
     :nothing => line.add("nothing")
-    :list(_) => panic("a list is printed from its items")
+    :list(_) | :cursor(_) => panic("a list is printed from its items, and a cursor never is")
   }
 }
 
@@ -48,7 +54,7 @@ pub fn Value.printed_size(self) -> Size {
     :truth(truth) => "{truth}".size
     :text(text) => text.size
     :nothing => "nothing".size
-    :list(_) => panic("a list is measured by its items")
+    :list(_) | :cursor(_) => panic("a list is measured by its items, and a cursor never is")
   }
 }
 
@@ -59,6 +65,7 @@ fn Value.kind(self) -> Str {
     :text(_) => "text"
     :nothing => "nothing"
     :list(_) => "a list"
+    :cursor(_) => panic("no expression gives a cursor")
   }
 }
 

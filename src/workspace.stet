@@ -11,6 +11,15 @@ pub table Builtin | parameter_count: Size {
   pop             | 1
 }
 
+// A `for` has three slots in a row: for its list or the end of its range, for its cursor, and for
+// its variable. The second holds a cursor only while the loop is unfinished, which is how its line
+// tells a later turn from the first.
+pub data ForSlots { source: Size }
+
+pub fn ForSlots.cursor(self) -> Size { @source + 1 }
+pub fn ForSlots.variable(self) -> Size { @source + 2 }
+pub fn ForSlots.end(self) -> Size { @source + 3 }
+
 // A line's code is a list of these, for a stack machine. It can only skip forward.
 pub type Op =
   | push(Value)
@@ -30,6 +39,10 @@ pub type Op =
   | call(function: Size)
   | print(count: Size)
   | test
+  | skip_if_begun(ForSlots, count: Size)
+  | begin_range(ForSlots)
+  | begin_list(ForSlots)
+  | next_turn(ForSlots)  // This is a `for`'s test.
   | set_result
 
 // Why a line's code handed control back.
@@ -112,7 +125,7 @@ pub fn Workspace.run(edit self, code: [Op]) -> Outcome {
         @stack.push(@stack[@base + slot])
       }
       :store(slot) => @set(slot, @pop())
-      :forget(first, end) => for slot in first..end { @set(slot, :nothing) }
+      :forget(first, end) => @forget(first, end)
       :discard => @lists.release(@pop())
       :negate => @stack.push(@pop().negated())
       :invert => @stack.push(:truth(not @pop().as_truth()))
@@ -152,6 +165,19 @@ pub fn Workspace.run(edit self, code: [Op]) -> Outcome {
       }
       :print(count) => return :printed(@pop_line(count))
       :test => return if @pop().as_truth() { :done } else { :condition_false }
+      :skip_if_begun(slots, count) => if @stack[@base + slots.cursor()] is :cursor(_) {
+        at += count
+      }
+      :begin_range(slots) => {
+        end = @pop()
+        @set(slots.cursor(), :cursor(@pop().as_number()))
+        @set(slots.source, :number(end.as_number()))
+      }
+      :begin_list(slots) => {
+        @set(slots.source, :list(@pop().as_list()))
+        @set(slots.cursor(), :cursor(0))
+      }
+      :next_turn(slots) => return @next_turn(slots)
       :set_result => @return_value = @pop()
     }
   }
@@ -174,6 +200,24 @@ fn Workspace.run_builtin(edit self, builtin: Builtin) {
   @stack.push(value)
 }
 
+fn Workspace.next_turn(edit self, slots: ForSlots) -> Outcome {
+  :cursor(next) = @stack[@base + slots.cursor()] else panic("the loop has begun")
+  found: Value? = match @stack[@base + slots.source] {
+    :number(end) => if next < end { :number(next) } else { none }
+    :list(id) => @lists.items(id).values.get(next)
+    else => panic("a `for` is over a range or a list")
+  }
+
+  value = found else {
+    @forget(slots.source, slots.end())
+    return :condition_false
+  }
+
+  @set(slots.cursor(), :cursor(next + 1))
+  @set(slots.variable(), value)
+  :done
+}
+
 fn Workspace.pop_line(edit self, count: Size) -> Line {
   first = @stack.size - count
   values: List<Printed> = @stack[first..].map(value => {
@@ -186,6 +230,10 @@ fn Workspace.pop_line(edit self, count: Size) -> Line {
 
 fn Workspace.set(edit self, slot: Size, take value: Value) {
   @lists.release(replace(edit @stack[@base + slot], value))
+}
+
+fn Workspace.forget(edit self, first: Size, end: Size) {
+  for slot in first..end { @set(slot, :nothing) }
 }
 
 fn Workspace.drop_from(edit self, first: Size) {
