@@ -79,24 +79,26 @@ fn listed_sample(sample: Sample) -> List<Text> {
 
 fn is_added(line: Str) -> Bool { line.starts_with("$") or line.ends_with("# added") }
 
+fn is_loop(line: Str) -> Bool { line.starts_with("while ") or line.starts_with("for ") }
+
 test "a listing has the student's lines, and no more probes than are needed" (seed: u64) {
   sample = Sample.new(seed)
   listing = listed_sample(sample)
   expect listing.filter(line => not is_added(line)) == sample.lines
 
   functions = sample.lines.count(line => line.starts_with("fn "))
-  loops = sample.lines.count(line => line.starts_with("while "))
+  loops = sample.lines.count(line => is_loop(line))
   choices = sample.lines.count(line => line.contains("if "))
   expect listing.count(line => line.starts_with("$count")) == functions + loops + choices
   expect listing.count(line => line == "$fuel()") == functions + loops
   for function in listing.join("\n").split_text("\nfn ") {
     own = function.lines()
-    conditions = own.count(line => line.starts_with("while ") or line.contains("if "))
+    conditions = own.count(line => is_loop(line) or line.contains("if "))
     expect own.count(line => line.starts_with("$count")) == conditions + 1
   }
 
   for at, line in listing {
-    if line.starts_with("fn ") or line.starts_with("while ") { expect listing[at + 1] == "$fuel()" }
+    if line.starts_with("fn ") or is_loop(line) { expect listing[at + 1] == "$fuel()" }
   }
 }
 

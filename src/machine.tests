@@ -245,7 +245,7 @@ test "the made-up programs use the whole language" {
 
   starts = [
     "let ", "a = ", "f1(", "main()", "print()", "return\n", "return ", "if ", "} else if ",
-    "while ", "break", "continue", "fn f1()", "fn f1(a, b, fuel)", "a[", "push(", "pop(",
+    "while ", "break", "continue", "fn f1()", "fn f1(a, b, fuel)", "a[", "for ", "push(", "pop(",
   ]
   for start in starts { expect ran.contains("\n{start}") }
 
@@ -253,7 +253,9 @@ test "the made-up programs use the whole language" {
     expect ran.contains(" {operator} ")
   }
 
-  for part in ["[]", "][", ")[", " len(", " pop(", "return ["] { expect ran.contains(part) }
+  for part in ["[]", "][", ")[", " len(", " pop(", "return [", "..", " in [", " in a \{"] {
+    expect ran.contains(part)
+  }
 
   expect ran.contains("(-") and ran.contains(`"tea"`)
 

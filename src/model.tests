@@ -33,6 +33,7 @@ type Statement =
   | print(List<Expression>)
   | choose(arms: List<Arm>, last_line: Size, last_body: List<Line>)
   | repeat(Expression, List<Line>)
+  | for_each(variable: Text, operands: List<Expression>, List<Line>)  // Over `xs`, or `a..b`.
   | leave_loop
   | next_turn
   | give(Expression)
@@ -127,7 +128,7 @@ fn Sample.statements(edit self, depth: Int, is_in_loop: Bool) -> List<Line> {
 }
 
 fn Sample.statement(edit self, depth: Int, is_in_loop: Bool) -> Statement {
-  match @rng.below(23) {
+  match @rng.below(26) {
     0..=2 if depth < 3 => @choice(depth, is_in_loop)
     3..=4 if depth < 3 => {
       condition = @expression(:truth, 0)
@@ -156,8 +157,29 @@ fn Sample.statement(edit self, depth: Int, is_in_loop: Bool) -> Statement {
       :evaluate(call)
     }
     15..=17 if @operand(:list) is :variable(name) => @list_change(name)
+    18..=20 if depth < 3 and @unused_name() is some(name) => @for_each(name, depth)
     else => @assignment()
   }
+}
+
+fn Sample.unused_name(edit self) -> Text? {
+  name = @pick(variable_names)
+  if @scope.any(variable => variable.name == name) { none } else { name }
+}
+
+fn Sample.for_each(edit self, name: Text, depth: Int) -> Statement {
+  kinds: List<Kind> = if @rng.below(2) == 0 { [:list] } else { [:number, :number] }
+  operands = kinds.map(kind => @expression(kind, 0))
+  _ = @write("for {name} in {operands.map(operand => @source(operand)).join("..")} \{")
+
+  // It counts as three variables, and no expression asks for one that holds `nothing`.
+  outer_variables = @scope.size
+  @scope.grow_by(2, Variable { name: "", kind: :nothing })
+  @scope.push(Variable { name, kind: :number })
+  body = @block(depth + 1, is_in_loop: true)
+  @scope.truncate(outer_variables)
+  _ = @write("}")
+  :for_each(name, operands, body)
 }
 
 fn Sample.list_change(edit self, name: Text) -> Statement {
@@ -448,9 +470,34 @@ fn Tally.statement(edit self, sample: Sample, line: Line, edit variables: Variab
         :onward | :continued => @counts[at] += 1
       }
     }
+    :for_each(name, operands, body) => {
+      over = @values(sample, operands, at, variables)
+      @held.push(over[0])
+      var turn = 0, flow = Flow.onward
+      while @value_for_turn(over, turn, at) is some(value) {
+        @charge(at)
+        variables[name] = value
+        flow = @block(sample, body, edit variables)
+        _ = variables.swap_remove(name)
+        if flow is :broke | :returned(_) { break }
+        @counts[at] += 1
+        turn += 1
+      }
+
+      _ = @held.pop()
+      if flow is :returned(_) { return flow }
+    }
   }
 
   :onward
+}
+
+fn Tally.value_for_turn(self, over: [Value], turn: Int, at: Size) -> Value? {
+  match over {
+    [:list(id)] => @lists[id].get(turn)
+    [:number(first), :number(end)] => if first + turn < end { :number(first + turn) } else { none }
+    else => fail Stop.error(at)
+  }
 }
 
 fn Tally.holds(

@@ -98,5 +98,12 @@ test "every small function has the right shape, and the probes that it needs" {
     others = lines.count(line => line is "print()" | "return" | "break" | "continue")
     counters = rewritten.counted_edges.size
     expect counters == conditions + 1 and rewritten.probes.size - counters == conditions + others
+
+    // A `for` is rewritten just as a `while` in its place is.
+    for_lines = List.filled_by(lines.size, at => lines[at].replace("while true", "for i{at} in []"))
+    with_for = rewrite(parser.parse(for_lines.map(line => line[..])))
+    expect with_for.program.graph == rewritten.program.graph
+    expect with_for.program.openings == rewritten.program.openings
+    expect with_for.probes == rewritten.probes
   }
 }
