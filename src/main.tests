@@ -5,6 +5,7 @@ import ./model { Sample }
 const collatz: [u8] = embed "../examples/collatz.step"
 const collatz_report: [u8] = embed "../examples/collatz.out"
 const runaway: [u8] = embed "../examples/runaway.step"
+const cases = embed "../cases/"
 const no_room = "the unfinished calls need too much memory"
 
 fn with_tool(scene: fn()) {
@@ -19,6 +20,31 @@ test "a program is rewritten, run and counted" with scenarios {
     // This is how Windows' Notepad saves it.
     saved = "\u{feff}" + collatz.utf8_lossy().replace("\n", "\r\n")
     expect run_command("--fuel 1000", input: saved) == expected
+  })
+}
+
+fn case_file(name: Str) -> Text {
+  (_, bytes) = cases.first_where(((file, _)) => file == name) else panic("there's no such case")
+  bytes.utf8_lossy()
+}
+
+// Each NAME.step in cases/ has its whole report in NAME.out. test/lists.sh runs the two with long
+// lists, since a simulated machine copies a Frozen value each time that it's changed.
+test "programs with lists and `for` loops get their reports" with scenarios {
+  (name, exit_code) = each(("sort", 0), ("turns", 0), ("search", 1), ("own_len", 1), ("order", 1))
+  with_tool(() => {
+    expect run_command("", input: case_file("{name}.step"))
+      == CommandResult { exit_code, stdout: case_file("{name}.out") }
+  })
+}
+
+test "a `for`'s variable ends with its block" with scenarios {
+  source = "fn main() \{\n  for i in 0..3 \{\n    print(i)\n  }\n  print(i)\n}\n"
+  with_tool(() => {
+    expect run_command("", input: source) == CommandResult {
+      exit_code: 1,
+      stderr: "stepbudget: line 5: there's no variable `i` here\n    print(i)\n          ^\n",
+    }
   })
 }
 
