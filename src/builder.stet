@@ -46,6 +46,8 @@ pub fn Builder.finish(take self, main: Size) -> Program {
 // such line for falling out of a block, one for `break` and one for `continue`, so the work that
 // this adds is in proportion to the number of variables.
 fn Builder.forget_closed_variables(edit self) {
+  // A program with no lists has nothing to let go of.
+  if not @nodes.any(node => node.code.any(op => op is :make_list(_))) { return }
   var arriving = List.filled(@nodes.size, Size(0))
   for edge in @edges {
     arriving[edge.to] = max(arriving[edge.to], @scopes[edge.from].after)

@@ -116,6 +116,9 @@ fn run_to_end<E>(edit meter: Meter, print: fn(Line) fails E) -> Ending {
       }
       :printed(printed) => {
         show(printed, print)
+
+        // The line shares its lists, so it has to go before they can be changed without a copy.
+        outcome = :done
         meter.advance(condition_failed: false)
       }
       :done => meter.advance(condition_failed: false)
@@ -147,8 +150,6 @@ fn run_to_end<E>(edit meter: Meter, print: fn(Line) fails E) -> Ending {
       return :finished
     }
 
-    // A printed line shares its lists, so it has to go before they can be changed without a copy.
-    outcome = :done
     outcome = space.run(node.code) catch fault {
       prove is_plain_ending(program, :fault(node.line, fault.message), meter.spent, meter.started)
       return :fault(node.line, fault.message)

@@ -78,9 +78,15 @@ pub fn Output.admit(edit self, line: Line) -> Bool {
   claim @limit == old @limit and @sizes == old @sizes + [line.bytes()]
   claim @left_out == if result { 0 } else { old @left_out + 1 }
 
-  bytes = line.bytes()
-  @sizes = proof_only(@sizes + [bytes])
-  fits = @left_out == 0 and bytes <= @limit - @used
-  if fits { @used += Int(bytes) } else { @left_out += 1 }
-  fits
+  @sizes = proof_only(@sizes + [line.bytes()])
+  if @left_out == 0 {
+    bytes = line.bytes()
+    if bytes <= @limit - @used {
+      @used += Int(bytes)
+      return true
+    }
+  }
+
+  @left_out += 1
+  false
 }

@@ -1,5 +1,6 @@
 // Runs the student's own computations, a line at a time. A Workspace holds all that student code
 // can read or change. The fuel and the counters aren't in it, and no operation can name them.
+import hint
 import ./lists { Lists }
 import ./output { Line, Printed }
 import ./values { Operator, Value }
@@ -139,25 +140,9 @@ pub fn Workspace.run(edit self, code: [Op]) -> Outcome {
         at += count
       }
       :require_truth => @stack.push(:truth(@pop().as_truth()))
-      :make_list(count) => {
-        first = @stack.size - count
-        list = @lists.make(@stack[first..])
-        @stack.truncate(first)
-        @stack.push(list)
-      }
-      :read_item => {
-        position = @pop()
-        list = @pop()
-        @stack.push(@lists.item(list, position))
-        @lists.release(list)
-      }
-      :replace_item => {
-        value = @pop()
-        position = @pop()
-        list = @pop()
-        @lists.replace(list, position, value)
-        @lists.release(list)
-      }
+      :make_list(count) => @make_list(count)
+      :read_item => @read_item()
+      :replace_item => @replace_item()
       :builtin(builtin) => @run_builtin(builtin)
       :call(function) => {
         @resume_at = at
@@ -168,15 +153,8 @@ pub fn Workspace.run(edit self, code: [Op]) -> Outcome {
       :skip_if_begun(slots, count) => if @stack[@base + slots.cursor()] is :cursor(_) {
         at += count
       }
-      :begin_range(slots) => {
-        end = @pop()
-        @set(slots.cursor(), :cursor(@pop().as_number()))
-        @set(slots.source, :number(end.as_number()))
-      }
-      :begin_list(slots) => {
-        @set(slots.source, :list(@pop().as_list()))
-        @set(slots.cursor(), :cursor(0))
-      }
+      :begin_range(slots) => @begin_range(slots)
+      :begin_list(slots) => @begin_list(slots)
       :next_turn(slots) => return @next_turn(slots)
       :set_result => @return_value = @pop()
     }
@@ -185,7 +163,35 @@ pub fn Workspace.run(edit self, code: [Op]) -> Outcome {
   :done
 }
 
+// These are kept out of `run`, where they would slow down every line.
+
+fn Workspace.make_list(edit self, count: Size) {
+  hint.no_inline()
+  first = @stack.size - count
+  list = @lists.make(@stack[first..])
+  @stack.truncate(first)
+  @stack.push(list)
+}
+
+fn Workspace.read_item(edit self) {
+  hint.no_inline()
+  position = @pop()
+  list = @pop()
+  @stack.push(@lists.item(list, position))
+  @lists.release(list)
+}
+
+fn Workspace.replace_item(edit self) {
+  hint.no_inline()
+  value = @pop()
+  position = @pop()
+  list = @pop()
+  @lists.replace(list, position, value)
+  @lists.release(list)
+}
+
 fn Workspace.run_builtin(edit self, builtin: Builtin) {
+  hint.no_inline()
   first = @stack.size - builtin.parameter_count
   value: Value = match builtin {
     :len => :number(@lists.length(@stack[first]))
@@ -200,7 +206,21 @@ fn Workspace.run_builtin(edit self, builtin: Builtin) {
   @stack.push(value)
 }
 
+fn Workspace.begin_range(edit self, slots: ForSlots) {
+  hint.no_inline()
+  end = @pop()
+  @set(slots.cursor(), :cursor(@pop().as_number()))
+  @set(slots.source, :number(end.as_number()))
+}
+
+fn Workspace.begin_list(edit self, slots: ForSlots) {
+  hint.no_inline()
+  @set(slots.source, :list(@pop().as_list()))
+  @set(slots.cursor(), :cursor(0))
+}
+
 fn Workspace.next_turn(edit self, slots: ForSlots) -> Outcome {
+  hint.no_inline()
   :cursor(next) = @stack[@base + slots.cursor()] else panic("the loop has begun")
   found: Value? = match @stack[@base + slots.source] {
     :number(end) => if next < end { :number(next) } else { none }
@@ -219,6 +239,7 @@ fn Workspace.next_turn(edit self, slots: ForSlots) -> Outcome {
 }
 
 fn Workspace.pop_line(edit self, count: Size) -> Line {
+  hint.no_inline()
   first = @stack.size - count
   values: List<Printed> = @stack[first..].map(value => {
     if value is :list(id) { :list(@lists.items(id)) } else { :single(value) }
@@ -228,8 +249,9 @@ fn Workspace.pop_line(edit self, count: Size) -> Line {
   Line { values }
 }
 
-fn Workspace.set(edit self, slot: Size, take value: Value) {
-  @lists.release(replace(edit @stack[@base + slot], value))
+inline fn Workspace.set(edit self, slot: Size, take value: Value) {
+  @lists.release(@stack[@base + slot])
+  @stack[@base + slot] = value
 }
 
 fn Workspace.forget(edit self, first: Size, end: Size) {
@@ -237,7 +259,10 @@ fn Workspace.forget(edit self, first: Size, end: Size) {
 }
 
 fn Workspace.drop_from(edit self, first: Size) {
-  for value in @stack[first..] { @lists.release(value) }
+  if @lists.places > 0 {
+    for value in @stack[first..] { @lists.release(value) }
+  }
+
   @stack.truncate(first)
 }
 
