@@ -1,28 +1,36 @@
 // The items of one list. On average, nothing here takes longer for a longer list.
-import ./values { Value }
+import ./values { Item }
 
 // `most` is the greatest length since spare room was last given back.
-pub type Items { pub readonly values: List<Value> = [], bytes: Int = 0, most: Size = 0 }
+pub type Items { pub readonly values: List<Item> = [], bytes: Int = 0, most: Size = 0 }
+  // However the list has changed, its size as text is what measuring each item would give.
+  claim @bytes == @values.sum(item => bytes_of(item))
 
 pub fn Items.new() -> Items { Items {} }
 
 // The size of a text such as `[1, true, "a b"]`. The brackets stand in for the last item's `, `.
 pub fn Items.printed_size(self) -> Int { max(@bytes, "[]".size) }
 
-pub fn Items.push(edit self, take item: Value) {
+pub fn Items.push(edit self, take item: Item) {
+  claim @values == old @values + [old item]
+
   @bytes += bytes_of(item)
   @values.push(item)
   @most = max(@most, @values.size)
 }
 
-pub fn Items.replace(edit self, at: Size, take item: Value) {
+pub fn Items.replace(edit self, at: Size, take item: Item) {
   require at < @values.size
+  claim @values == (old @values).with_item_at(at, old item)
 
   @bytes += bytes_of(item) - bytes_of(@values[at])
   @values[at] = item
 }
 
-pub fn Items.pop(edit self) -> Value? {
+pub fn Items.pop(edit self) -> Item? {
+  claim old @values == if result is some(last) { @values + [last] } else { [] }
+  claim result is not none or @values.is_empty()
+
   item = try @values.pop()
   @bytes -= bytes_of(item)
 
@@ -37,6 +45,6 @@ pub fn Items.pop(edit self) -> Value? {
 }
 
 // What an item adds to its list's text, with the `, ` after it and any quotes.
-fn bytes_of(item: Value) -> Int {
-  item.printed_size() + (if item is :text(_) { 4 } else { 2 })
+fn bytes_of(item: Item) -> Int {
+  values.printed_size(item) + (if item is :text(_) { 4 } else { 2 })
 }

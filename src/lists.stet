@@ -1,7 +1,7 @@
 // All of a run's lists, and the places that they take. A list can't hold a list, so counting its
 // holders is enough to tell when it's gone.
 import ./items { Items }
-import ./values { Fault, Value }
+import ./values { Fault, Item, Value }
 
 // The items are Frozen so that `print` can pass them on without a copy.
 type Entry { items: Frozen<Items>, holders: Int }
@@ -13,11 +13,55 @@ pub type Lists {
   entries: List<Entry?> = [],
   free_ids: List<Size> = [],
 }
+  // A list takes one place, and one for each item, however many holders it has.
+  claim @places == @entries.sum(entry => places_of(entry)) and @places <= @max_places
+
+  // A list that has no holder takes none, and a new list never gets the id of one that has.
+  claim every entry in @entries {
+    if entry is some(list) { list.holders > 0 }
+  }
+  claim every id in @free_ids { id < @entries.size and @entries[id] is none }
+  claim every at, id in @free_ids {
+    every earlier in 0..at { @free_ids[earlier] != id }
+  }
+
+spec fn places_of(entry: Entry?) -> Int {
+  if entry is some(list) { 1 + list.items.values.size } else { 0 }
+}
+
+// The items of the list that has this id, if there is one.
+spec fn Lists.contents(self, id: Int) -> [Item]? {
+  if 0 <= id < @entries.size and @entries[id] is some(list) { list.items.values[..] } else { none }
+}
+
+spec fn Lists.holders(self, id: Int) -> Int {
+  if 0 <= id < @entries.size and @entries[id] is some(list) { list.holders } else { 0 }
+}
+
+// Whether every list but this one has the items and the holders that it had.
+spec fn Lists.differs_only_in(self, earlier: Lists, id: Int) -> Bool {
+  @max_places == earlier.max_places and every other: Int {
+    other == id
+      or (@contents(other) == earlier.contents(other) and @holders(other) == earlier.holders(other))
+  }
+}
 
 pub fn Lists.new(max_places: Size) -> Lists { Lists { max_places } }
 
 // The value that this returns is the new list's one holder.
 pub fn Lists.make(edit self, values: [Value]) -> Value {
+  claim fails
+    == (values.any(value => value is :list(_)) or old @places + 1 + values.size > @max_places)
+  claim if fails { identical(self, old self) }
+  claim if succeeds {
+    result is :list(id)
+      and (old self).holders(id) == 0
+      and @holders(id) == 1
+      and @contents(id) is some(made)
+      and made == values
+      and @differs_only_in(old self, id)
+  }
+
   var items = Items.new()
   for value in values { items.push(value.as_item()) }
   @places = places_after(@places, 1 + values.size, @max_places)
@@ -29,6 +73,12 @@ pub fn Lists.make(edit self, values: [Value]) -> Value {
 
 // Each copy of a value that's kept has to be passed to `hold`, and in the end to `release`.
 pub inline fn Lists.hold(edit self, value: Value) {
+  claim if value is :list(id) {
+    @holders(id) == (old self).holders(id) + 1
+      and @contents(id) == (old self).contents(id)
+      and @differs_only_in(old self, id)
+  }
+
   if value is :list(id) { @entry(id).holders += 1 }
 }
 
@@ -37,9 +87,15 @@ pub inline fn Lists.release(edit self, value: Value) {
 }
 
 fn Lists.drop_holder(edit self, id: Size) {
-  @entry(id).holders -= 1
-  if @entry(id).holders > 0 { return }
-  @places -= 1 + @items(id).values.size
+  claim @holders(id) == (old self).holders(id) - 1 and @differs_only_in(old self, id)
+  claim @holders(id) == 0 or @contents(id) == (old self).contents(id)
+
+  if @entry(id).holders > 1 {
+    @entry(id).holders -= 1
+    return
+  }
+
+  @places = @places - 1 - @items(id).values.size
   @entries[id] = none
   @free_ids.push(id)
 }
@@ -49,24 +105,53 @@ pub fn Lists.items(self, id: Size) -> read Frozen<Items> { @entry(id).items }
 pub fn Lists.length(self, list: Value) -> Size { @items(list.as_list()).values.size }
 
 pub fn Lists.item(self, list: Value, position: Value) -> Value {
+  claim if list is :list(id) and position is :number(at) and @contents(id) is some(found) {
+    if 0 <= at < found.size { succeeds and result == found[at] } else { fails }
+  }
+
   values = @items(list.as_list()).values
   values[checked_position(position, values.size)]
 }
 
 pub fn Lists.replace(edit self, list: Value, position: Value, value: Value) {
+  claim if fails { identical(self, old self) }
+  claim if list is :list(id)
+      and position is :number(at)
+      and (old self).contents(id) is some(before) {
+    fails == (value is :list(_) or not 0 <= at < before.size)
+      and @differs_only_in(old self, id)
+      and if succeeds {
+        @contents(id) is some(after) and after == before.with_item_at(at, value)
+      }
+  }
+
   at = checked_position(position, @length(list))
   item = value.as_item()
   @entry(list.as_list()).items.edit_value((edit items) => items.replace(at, item))
 }
 
 pub fn Lists.push(edit self, list: Value, value: Value) {
+  claim if fails { identical(self, old self) }
+  claim if list is :list(id) and (old self).contents(id) is some(before) {
+    fails == (value is :list(_) or old @places == @max_places)
+      and @differs_only_in(old self, id)
+      and if succeeds { @contents(id) is some(after) and after == before + [value] }
+  }
+
   id = list.as_list()
   item = value.as_item()
-  @places = places_after(@places, 1, @max_places)
+  places = places_after(@places, 1, @max_places)
   @entry(id).items.edit_value((edit items) => items.push(item))
+  @places = places
 }
 
 pub fn Lists.pop(edit self, list: Value) -> Value {
+  claim if list is :list(id) and (old self).contents(id) is some(before) {
+    fails == before.is_empty()
+      and @differs_only_in(old self, id)
+      and if succeeds { @contents(id) is some(after) and before == after + [result] }
+  }
+
   item = @entry(list.as_list()).items.edit_value((edit items) => items.pop())
     else fail Fault { message: "can't pop from an empty list" }
   @places -= 1

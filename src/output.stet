@@ -1,12 +1,12 @@
 // What a program prints, and how much of that is shown.
 import ./items { Items }
-import ./values { Value }
+import ./values { Item, print_to, printed_size }
 
 const piece_bytes = 4096
 
 // One argument of a `print`. A list's items are shared with the workspace, which would have to copy
 // them if it changed that list while the line was still kept.
-pub type Printed = single(Value) | list(Frozen<Items>)
+pub type Printed = single(Item) | list(Frozen<Items>)
 
 // What one `print` writes. Its text can be thousands of times the size of the program, so it's
 // never held whole.
@@ -19,7 +19,7 @@ pub fn Line.write<E>(self, add: fn(Str) fails E) {
     pass_on_if_full(edit piece, add)
     if at > 0 { piece.push(' ') }
     match printed {
-      :single(value) => value.print_to(edit piece)
+      :single(value) => print_to(value, edit piece)
       :list(items) => write_list(items, edit piece, add)
     }
   }
@@ -32,7 +32,7 @@ fn write_list<E>(items: Items, edit piece: Text, add: fn(Str) fails E) {
   for at, item in items.values {
     pass_on_if_full(edit piece, add)
     if at > 0 { piece.add(", ") }
-    if item is :text(text) { piece.add("\"{text}\"") } else { item.print_to(edit piece) }
+    if item is :text(text) { piece.add("\"{text}\"") } else { print_to(item, edit piece) }
   }
 
   piece.push(']')
@@ -47,7 +47,7 @@ fn pass_on_if_full<E>(edit piece: Text, add: fn(Str) fails E) {
 
 fn Printed.bytes(self) -> Int {
   match self {
-    :single(value) => value.printed_size()
+    :single(value) => printed_size(value)
     :list(items) => items.printed_size()
   }
 }

@@ -1,4 +1,5 @@
 import ./printing { text_of }
+import ./values { Value }
 
 test "a line takes its text's bytes, plus one" (numbers: List<Int>, text: Text) {
   others: List<Value> = [:text(Frozen.of(text)), :truth(true), :truth(false), :nothing]
@@ -9,15 +10,15 @@ test "a line takes its text's bytes, plus one" (numbers: List<Int>, text: Text) 
   expect line.bytes() == text_of(line).size + 1
 }
 
-type Item = number(Int) | text(Text) | long_text | truth(Bool) | nothing
-type Change = push(Item) | replace(u8, Item) | pop
+type Drawn = number(Int) | text(Text) | long_text | truth(Bool) | nothing
+type Change = push(Drawn) | replace(u8, Drawn) | pop
 
 // An item's value, and how a list shows it.
-fn Item.shown(self) -> (Value, Text) {
+fn Drawn.shown(self) -> (Item, Text) {
   match self {
     :number(number) => (:number(number), "{number}")
     :text(text) => (:text(Frozen.of(text)), "\"{text}\"")
-    :long_text => Item.text("é".repeat(piece_bytes)).shown()
+    :long_text => Drawn.text("é".repeat(piece_bytes)).shown()
     :truth(truth) => (:truth(truth), "{truth}")
     :nothing => (:nothing, "nothing")
   }

@@ -10,6 +10,9 @@ pub type Value =
   | list(id: Size)
   | cursor(next: Int)  // Where an unfinished `for` has got to. No expression gives one.
 
+// What a list can hold.
+pub type Item = Value where it is not :list(_) | :cursor(_)
+
 // A mistake that only shows when the program runs.
 pub data Fault { message: Text }
 
@@ -36,25 +39,25 @@ pub table Operator | symbol: Str | level: Level {
   remainder        | "%"         | :product
 }
 
-pub fn Value.print_to(self, edit line: Text) {
-  claim line.size == (old line).size + @printed_size()
+pub fn print_to(item: Item, edit line: Text) {
+  claim line.size == (old line).size + printed_size(item)
 
-  match self {
+  match item {
     :number(number) => line.add("{number}")
     :truth(truth) => line.add("{truth}")
     :text(text) => line.add(text)
     :nothing => line.add("nothing")
-    :list(_) | :cursor(_) => panic("a list is printed from its items, and a cursor never is")
+    :list(_) | :cursor(_) => never
   }
 }
 
-pub fn Value.printed_size(self) -> Size {
-  match self {
+pub fn printed_size(item: Item) -> Size {
+  match item {
     :number(number) => "{number}".size
     :truth(truth) => "{truth}".size
     :text(text) => text.size
     :nothing => "nothing".size
-    :list(_) | :cursor(_) => panic("a list is measured by its items, and a cursor never is")
+    :list(_) | :cursor(_) => never
   }
 }
 
@@ -84,7 +87,7 @@ pub fn Value.as_list(self) -> Size {
   id
 }
 
-pub fn Value.as_item(self) -> Value {
+pub fn Value.as_item(self) -> Item {
   if self is :list(_) { fail Fault { message: "a list can't hold a list" } }
   self
 }
