@@ -46,7 +46,7 @@ A run that's stopped gets its counts too, with `>` at the line where it stopped.
 | 4 | The report couldn't be written |
 | 102 | Memory ran out, so there are no counts |
 
-With the default `--output`, a program of up to 1 MB takes less than 1 GB of memory, whatever its fuel. A step costs the same however long it takes, and time has no limit of its own. So to run programs that you don't trust, limit the command's time yourself.
+With the default `--output`, a program of up to 1 MB takes less than 1 GB of memory, whatever its fuel and whatever it does with lists. Apart from output that's shown, longer lists don't make the average step slower. A step costs the same however long it takes, and time has no limit of its own. So to run programs that you don't trust, limit the command's time yourself.
 
 ## The teaching language
 A program is a list of functions, and starts at `fn main()`. Each statement has a line to itself, and `#` starts a comment.
@@ -54,13 +54,53 @@ A program is a list of functions, and starts at `fn main()`. Each statement has 
 | | |
 |-|-|
 | Functions | `fn name(a, b) {` … `}` |
-| Statements | `let x = 1`, `x = 2`, `name(1, 2)`, `print("x is", x)`, `return`, `return x` |
+| Statements | `let x = 1`, `x = 2`, `xs[i] = 3`, `name(1, 2)`, `print("x is", x)`, `return`, `return x` |
 | Choices | `if x < 1 {` … `} else if x < 2 {` … `} else {` … `}` |
-| Loops | `while x < 9 {` … `}`, with `break` and `continue` |
-| Values | 64-bit whole numbers, `true`, `false` and `"text"` |
-| Operators, loosest first | `or`; `and`; `not`; `==` `!=` `<` `<=` `>` `>=`; `+` `-`; `*` `/` `%`; `-x` |
+| Loops | `while x < 9 {` … `}`, `for i in 0..9 {` … `}`, `for x in xs {` … `}`, with `break` and `continue` |
+| Values | 64-bit whole numbers, `true`, `false`, `"text"` and lists such as `[3, 1, 2]` |
+| Operators, loosest first | `or`; `and`; `not`; `==` `!=` `<` `<=` `>` `>=`; `+` `-`; `*` `/` `%`; `-x`; `xs[i]` |
 
-Unfinished calls hold at most 10,000,000 *places* in all, and a call that would go above that ends the run with an error. A call holds one place, plus the most variables that its function can have in scope at once, parameters included. A value that waits while a call runs holds one too: an earlier argument of a call or a `print`, or the left side of an operator other than `and` and `or`. A call's own arguments count only as its parameters.
+### Lists
+    let xs = [3, 1, 2]
+    let same = xs
+    same[0] = "a b"
+    push(xs, true)
+    print(xs, len(xs), xs[1])  # ["a b", 1, 2, true] 4 1
+
+`[3, 1, 2]` and `[]` make a new list each time. Lists are shared and never copied, so a change through one variable or parameter shows through the others. An item is any value but a list, or the error is `a list can't hold a list`.
+
+| | |
+|-|-|
+| `xs[i]` | Reads an item, and can follow any value, as in `primes()[0]` |
+| `xs[i] = v` | Replaces an item. Here `xs` has to be a variable |
+| `len(xs)` | Gives the length |
+| `push(xs, v)` | Adds at the end, and gives `nothing` |
+| `pop(xs)` | Removes and gives the last item, or fails with `can't pop from an empty list` |
+
+Positions start at 0. One that's negative or too high gives an error such as `position 3 is outside a list of length 3`. No operator takes a list, not even `==`. `--output` measures a list as `print` shows it.
+
+`len`, `push` and `pop` cost no fuel. A function of your own replaces the one of the same name, and variables may have these names.
+
+Operands are worked out from left to right, and only then checked, in that order. Brackets count toward the limit on nesting, as parentheses do.
+
+### `for`
+    for i in 0..len(xs) {
+      print(i, xs[i])
+    }
+    for x in xs {
+      print(x)
+    }
+
+`for i in a..b` gives `i` each number from `a` up to, but not including, `b`. `for x in xs` gives `x` each item. `a`, `b` and `xs` are any expressions, and are worked out once, on entering the loop. A loop over a list goes by position, so it sees changes to that list, and ends when its next position isn't there.
+
+The loop's variable is new, and lasts for the block. Assigning to it doesn't affect later turns. `for` and `in` are reserved words.
+
+A `for` is rewritten, charged and counted just as a `while` is. Its line counts each look for a next value, so a loop that runs to its end in three turns has a count of 4. [cases/sort.step](cases/sort.step) is a bubble sort, and [cases/sort.out](cases/sort.out) is its report.
+
+### Memory
+Unfinished calls hold at most 10,000,000 *places* in all, and a call that would go above that ends the run with an error. A call holds one place, plus the most variables that its function can have in scope at once, parameters included. A value that waits while a call runs holds one too: an earlier argument of a call or a `print`, an earlier item in `[a, b]`, an earlier operand in `xs[i]`, `xs[i] = v` or `a..b`, or the left side of an operator other than `and` and `or`. A call's own arguments count only as its parameters. A list is one value here, and a `for` is three variables in its block.
+
+Lists have 2,000,000 places of their own. A list takes one, plus one for each item, however many variables share it. It keeps them only while it's held by a variable in scope in some unfinished call, an unfinished `for` or an operand in use, and `pop` gives back one. Making a list or a `push` that would go above the limit ends the run at that line, with the error `the lists need too much memory`. Any other error of that operation comes first.
 
 ## What's proved, and what isn't
 The proofs start from a program's flow graph, and cover the rewriter, the machine and the layout of the listing. Several compare a run with the *plain* program, which is the same graph run with no budget, probes or counters (src/plain.stet). They all assume that memory doesn't run out.
@@ -73,6 +113,8 @@ The proofs start from a program's flow graph, and cover the rewriter, the machin
 - Each count that's worked out is how often that line's code was run from its beginning, or for a `fn` line how often it was called, however the run ends (src/machine.stet, src/meter.stet and src/recovery.stet).
 - While there's fuel, a call is refused just when the calls and values that the machine would then store are above the limit on places. It isn't counted or charged, and no line runs after it (src/machine.stet and src/plain.stet).
 - The lines of output that are chosen to be shown are the first ones. Their sizes add up to no more than the limit, the next wouldn't fit, and the rest are counted exactly. No line is written without being chosen (src/output.stet and src/main.stet).
+- The lists that are stored take one place each and one for each item, and never go above their limit. Making a list or a `push` is refused just when it would go above that, or would put a list in a list. A list is stored until its count of holders falls to zero. Keeping that count right is only tested (src/lists.stet).
+- Given a stored list, and a number for any position, reading, replacing, `push` and `pop` give the right items and change no other list. A position is refused just when it's outside the list, and a `pop` just when the list is empty. The size that's kept for a list's text is the sum of its items' sizes (src/lists.stet and src/items.stet).
 - Whatever the student's code does, each counter holds just how often its edge was taken (src/meter.stet).
 - A program has one counter for each function and each condition, and one edge without a counter for each statement (src/rewriter.stet).
 - Every fuel check and counter is on an edge that has a place in the source. The listing has the student's lines in order, and at each such place just that edge's check and counter (src/placement.stet and src/listing.stet).
@@ -80,12 +122,14 @@ The proofs start from a program's flow graph, and cover the rewriter, the machin
 **Checked on every run.** The proofs rely on the graph's shape, which is checked once it's built (src/program.stet). For instance, every edge joins two nodes, only the way into a loop's body goes back, and each condition's block has a place for probes. A bug in the parser that broke the shape would make the command panic before it printed anything. Tests try every arrangement of statements in a function whose body has up to eight lines.
 
 **Only tested,** mostly on generated programs that use the whole language, against a separate interpreter that counts every line directly:
-- The source is read into the right graph: its edges, which lines are loops, and where in the text each edge's place is.
-- A line computes the right values, and a call passes the right arguments and result. The plain program shares that code with the real run.
+- The source is read into the right graph: its edges, which lines are loops, and where in the text each edge's place is. A `for` gets the same graph as a `while`, so the proofs about fuel and counts cover both.
+- A line computes the right values, a `for` gives the right ones, and a call passes the right arguments and result. The plain program shares that code with the real run.
 - What the machine stores comes to just the places that the language describes, and a line's size is that of its text.
+- A list is stored just while a variable in scope, an unfinished `for` or an operand holds it. The interpreter finds those by searching, and the two are compared at every limit below 30.
+- Longer lists don't make steps slower. test/lists.sh prints, changes, passes and loops over a list of a million items, about a million times each, within a time limit.
 - The numbers of counters hold for each function by itself.
 - The listing's rows are written as the right text. Run as it's written, that text gives the model's output and counts, and its own fuel checks stop it at the same line. Its size is in proportion to the source's.
 - The command uses the right program, budget and limits, prints each chosen line of output and the number left out, prints each count beside the right line, and exits with the right code.
 - The command doesn't panic. The claims about results say nothing of a run that does.
 
-**Only measured,** by hand: the bound of 1 GB. The worst programs that were tried fill the places with values and then with bare calls, and peak at about 450 MiB.
+**Only measured,** by hand: the bound of 1 GB. The worst programs that were tried fill the lists' places, and fill the calls' places with values and then with bare calls. They peak at about 560 MiB of resident memory, though they reserve about 1,000 MiB of address space.
