@@ -1,6 +1,5 @@
 // Runs the student's own computations, a line at a time. A Workspace holds all that student code
 // can read or change. The fuel and the counters aren't in it, and no operation can name them.
-import hint
 import ./lists { Lists }
 import ./output { Line, Printed }
 import ./values { Operator, Value }
@@ -163,10 +162,7 @@ pub fn Workspace.run(edit self, code: [Op]) -> Outcome {
   :done
 }
 
-// These are kept out of `run`, where they would slow down every line.
-
 fn Workspace.make_list(edit self, count: Size) {
-  hint.no_inline()
   first = @stack.size - count
   list = @lists.make(@stack[first..])
   @stack.truncate(first)
@@ -174,7 +170,6 @@ fn Workspace.make_list(edit self, count: Size) {
 }
 
 fn Workspace.read_item(edit self) {
-  hint.no_inline()
   position = @pop()
   list = @pop()
   @stack.push(@lists.item(list, position))
@@ -182,7 +177,6 @@ fn Workspace.read_item(edit self) {
 }
 
 fn Workspace.replace_item(edit self) {
-  hint.no_inline()
   value = @pop()
   position = @pop()
   list = @pop()
@@ -191,7 +185,6 @@ fn Workspace.replace_item(edit self) {
 }
 
 fn Workspace.run_builtin(edit self, builtin: Builtin) {
-  hint.no_inline()
   first = @stack.size - builtin.parameter_count
   value: Value = match builtin {
     :len => :number(@lists.length(@stack[first]))
@@ -207,20 +200,17 @@ fn Workspace.run_builtin(edit self, builtin: Builtin) {
 }
 
 fn Workspace.begin_range(edit self, slots: ForSlots) {
-  hint.no_inline()
   end = @pop()
   @set(slots.cursor(), :cursor(@pop().as_number()))
   @set(slots.source, :number(end.as_number()))
 }
 
 fn Workspace.begin_list(edit self, slots: ForSlots) {
-  hint.no_inline()
   @set(slots.source, :list(@pop().as_list()))
   @set(slots.cursor(), :cursor(0))
 }
 
 fn Workspace.next_turn(edit self, slots: ForSlots) -> Outcome {
-  hint.no_inline()
   :cursor(next) = @stack[@base + slots.cursor()] else panic("the loop has begun")
   found: Value? = match @stack[@base + slots.source] {
     :number(end) => if next < end { :number(next) } else { none }
@@ -239,7 +229,6 @@ fn Workspace.next_turn(edit self, slots: ForSlots) -> Outcome {
 }
 
 fn Workspace.pop_line(edit self, count: Size) -> Line {
-  hint.no_inline()
   first = @stack.size - count
   values: List<Printed> = @stack[first..].map(value => {
     if value is :list(id) { :list(@lists.items(id)) } else { :single(value) }
