@@ -14,6 +14,7 @@ None.
 8. With the default `--output`, no program of up to 1 MB makes the command take more than 1 GB of memory, whatever its fuel and whatever it does with lists.
 9. No line hides a loop. Apart from output that's shown, longer lists don't make the average step slower.
 10. A list keeps its places just while a variable in scope, an unfinished `for` or an operand in use holds it, and it's only refused places that would go above the lists' limit.
+11. A `write` costs no fuel, and its line is counted exactly, like a `print`'s. A program with a function or a variable of its own called `write` gets the report that it would with any other name.
 
 ## Other rules
 - A line's count is how often it started. A `fn` line counts calls, and an `if`, `else if` or `while` line counts tests of its condition. A `for` line counts looks for a next value, and entering the loop is part of the first. `}` and `} else {` have no count.
@@ -22,10 +23,11 @@ None.
 - In `[a, b]`, `xs[i]`, `xs[i] = v`, `len`, `push`, `pop` or a `for`, all operands are worked out from left to right, and then checked in that order. The lists' limit is checked last.
 - `xs[i] = v` has three operands, so `xs` and `i` each hold a place while a call in `v` runs.
 - An assignment lets go of a variable's old list only once the new value has been worked out.
-- `print` shows each list as it is once all of the arguments have been worked out.
+- `print` and `write` show each list as it is once all of their arguments have been worked out. An earlier argument of either holds a place while a call runs.
+- `write("", "")` adds a space, so it begins a line.
 - A variable lasts until its block closes, and can't reuse the name of one that's in scope. That goes for a `for`'s variable too, which its own `a..b` or `xs` can't name. There are no global variables.
 - Names are ASCII letters, digits and `_`. A `$` outside a text or a comment is a mistake.
-- An unknown name or a wrong number of arguments is reported before anything runs, even for `len`, `push` and `pop`. Only one such mistake is reported, on standard error.
+- An unknown name or a wrong number of arguments is reported before anything runs, even for `len`, `push` and `pop`. So is a `write(…)` that's used as a value, ahead of any mistake in its arguments. Only one such mistake is reported, on standard error.
 - `/` rounds down and `%` has the divisor's sign, as in Python. `and` and `or` skip their right side if the left decides. Comparisons don't chain.
 - Overflow, division by zero, a condition that isn't true or false, and a comparison of different kinds of value each end the run with an error.
 - Text has no escapes, and can only be stored, printed and tested for equality. `print` puts spaces between its values.
@@ -33,4 +35,5 @@ None.
 - An expression can nest 499 levels deep, counting parentheses, brackets, calls and operators that wait for their right side, so that reading it can't overflow the stack. Blocks can nest to any depth.
 - An added check or counter has the indent of the line that opens its block, plus the file's first indent. Two spaces stand in for a first indent that's missing, or has more than 8 characters.
 - A printed line is measured for `--output` as the student printed it, before the report indents it or replaces any characters.
+- A line that's built by `write`s is one line for `--output`, so it's shown whole or left out whole. One that the run ends for the student takes its bytes plus one, like any other.
 - The student's text and output are indented in the report, and these are shown as U+FFFD: control characters other than tabs, Unicode's line and paragraph separators, and marks that change the direction of text.
