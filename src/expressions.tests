@@ -19,8 +19,8 @@ fn value_of(text: Str) -> Text {
   var space = Workspace.new(max_list_places: 99)
   space.enter(0, 1)
   _ = space.run([:push(:number(10)), :store(0)])
-  :printed(line) = space.run(compiled(text) + [:print(1)]) else panic("it made a call")
-  text_of(line)
+  :printed(part) = space.run(compiled(text) + [:print(1)]) else panic("it made a call")
+  text_of(part)
 }
 
 fn complaint(text: Str) -> Text {

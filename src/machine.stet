@@ -1,7 +1,7 @@
 // Runs a rewritten program. The meter says which line is next, and the workspace runs that line.
 // All that passes between them is which function is called and whether a condition held.
 import ./meter { Meter }
-import ./output { Line }
+import ./output { Part }
 import ./plain { State }
 import ./program { Program }
 import ./rewriter { Rewritten }
@@ -17,7 +17,7 @@ pub type Ending =
 // have, with a node for each time that its line started.
 pub data Run { ending: Ending, spent: Size, counts: List<Int>, started: ProofOnly<List<Size>> }
 
-pub fn run<E>(rewritten: Rewritten, budget: Size, print: fn(Line) fails E) -> Run {
+pub fn run<E>(rewritten: Rewritten, budget: Size, print: fn(Part) fails E) -> Run {
   claim if succeeds { result.spent <= budget }
   claim if succeeds and result.ending is :out_of_fuel(_) { result.spent == budget }
   claim if succeeds and result.ending is :out_of_places(_) { result.spent < budget }
@@ -65,7 +65,7 @@ pub fn run<E>(rewritten: Rewritten, budget: Size, print: fn(Line) fails E) -> Ru
   Run { ending, spent: meter.spent, counts: meter.counts(), started: meter.started }
 }
 
-fn run_to_end<E>(edit meter: Meter, print: fn(Line) fails E) -> Ending {
+fn run_to_end<E>(edit meter: Meter, print: fn(Part) fails E) -> Ending {
   proved require meter.spent == 0 and meter.calls.is_empty() and meter.started.is_empty()
   claim meter.budget == old meter.budget and identical(meter.rewritten, old meter.rewritten)
   claim if succeeds and result is :out_of_fuel(_) { meter.spent == meter.budget }
@@ -117,7 +117,7 @@ fn run_to_end<E>(edit meter: Meter, print: fn(Line) fails E) -> Ending {
       :printed(printed) => {
         show(printed, print)
 
-        // The line shares its lists, so it has to go before they can be changed without a copy.
+        // The part shares its lists, so it has to go before they can be changed without a copy.
         outcome = :done
         meter.advance(condition_failed: false)
       }
@@ -158,7 +158,7 @@ fn run_to_end<E>(edit meter: Meter, print: fn(Line) fails E) -> Ending {
 }
 
 // A claim can name this function's calls, but not a parameter's, so all output goes through here.
-fn show<E>(printed: Line, print: fn(Line) fails E) { print(printed) }
+fn show<E>(printed: Part, print: fn(Part) fails E) { print(printed) }
 
 // Where the plain program is, once it has run code as many times as the real workspace has.
 spec fn plain_state(program: Program) -> State? { plain.after(program, Workspace.run.calls.size) }
@@ -179,7 +179,7 @@ spec fn is_next_line(program: Program, space: Workspace, code: [Op]) -> Bool {
     and identical(code, node.code[..])
 }
 
-spec fn is_next_output(program: Program, printed: Line) -> Bool {
+spec fn is_next_output(program: Program, printed: Part) -> Bool {
   plain_state(program) is some(state)
     and state.output.size == show.calls.size + 1
     and identical(state.output[show.calls.size], printed)

@@ -7,7 +7,7 @@ import cli
 import io
 import ./listing
 import ./machine { Ending }
-import ./output { Line, Output }
+import ./output { Output, Part }
 import ./parser
 import ./report
 import ./rewriter { Rewritten }
@@ -32,11 +32,11 @@ table Exit        | code: u8 {
 }
 
 // The machine's claims about output are about its calls of `show`, so none may go round that.
-claim before Line.write(_, _) inside machine.show { not Line.write called }
+claim before Part.write(_, _) inside machine.show { not Part.write called }
 
 // Nor may any go round the limit, or be counted against it twice.
-claim before Line.write(line, _) inside machine.show {
-  Output.admit.calls.size == 1 and Output.admit(_, line) returned true
+claim before Part.write(part, _) inside machine.show {
+  Output.admit.calls.size == 1 and Output.admit(_, part) returned true
 }
 
 fn main() -> u8 {
@@ -74,8 +74,8 @@ fn run_and_report(
   for line in listing.rewritten_lines(rewritten, lines) { write("{report.quoted(line)}\n") }
   write("\nOutput:\n")
   var shown = Output.new(output_limit)
-  run = machine.run(rewritten, budget, line => {
-    if shown.admit(line) { report.write_output_line(line, write) }
+  run = machine.run(rewritten, budget, part => {
+    if shown.admit(part) { report.write_output_line(part, write) }
   })
 
   if shown.left_out > 0 { write("{report.lines_left_out(shown.left_out)}\n") }

@@ -5,15 +5,15 @@ import ./values { Item, print_to, printed_size }
 const piece_bytes = 4096
 
 // One argument of a `print`. A list's items are shared with the workspace, which would have to copy
-// them if it changed that list while the line was still kept.
+// them if it changed that list while the part was still kept.
 pub type Printed = single(Item) | list(Frozen<Items>)
 
 // What one `print` writes. Its text can be thousands of times the size of the program, so it's
 // never held whole.
-pub data Line { values: List<Printed> }
+pub data Part { values: List<Printed> }
 
-// Passes on the line's text, a piece at a time. Only an empty line has an empty piece.
-pub fn Line.write<E>(self, add: fn(Str) fails E) {
+// Passes on the text, a piece at a time. Only an empty text has an empty piece.
+pub fn Part.write<E>(self, add: fn(Str) fails E) {
   var piece = ""
   for at, printed in @values {
     pass_on_if_full(edit piece, add)
@@ -54,7 +54,7 @@ fn Printed.bytes(self) -> Int {
 
 // Each value is followed by a space, or by the end of the line. A list can hold one long text
 // millions of times, so the sum may not fit in an Int.
-pub fn Line.bytes(self) -> i128 { max(@values.sum(printed => i128(printed.bytes()) + 1), 1) }
+pub fn Part.bytes(self) -> i128 { max(@values.sum(printed => i128(printed.bytes()) + 1), 1) }
 
 // Decides which lines are shown. Only proofs have `sizes`, with the bytes of every line so far.
 pub type Output {
@@ -74,13 +74,13 @@ pub fn Output.new(limit: Size) -> Output {
 }
 
 // Takes the next line into account, and says whether to show it.
-pub fn Output.admit(edit self, line: Line) -> Bool {
-  claim @limit == old @limit and @sizes == old @sizes + [line.bytes()]
+pub fn Output.admit(edit self, part: Part) -> Bool {
+  claim @limit == old @limit and @sizes == old @sizes + [part.bytes()]
   claim @left_out == if result { 0 } else { old @left_out + 1 }
 
-  @sizes = proof_only(@sizes + [line.bytes()])
+  @sizes = proof_only(@sizes + [part.bytes()])
   if @left_out == 0 {
-    bytes = line.bytes()
+    bytes = part.bytes()
     if bytes <= @limit - @used {
       @used += Int(bytes)
       return true

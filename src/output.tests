@@ -4,10 +4,10 @@ import ./values { Value }
 test "a line takes its text's bytes, plus one" (numbers: List<Int>, text: Text) {
   others: List<Value> = [:text(Frozen.of(text)), :truth(true), :truth(false), :nothing]
   values = numbers.map(number => Value.number(number)) + others[..each(0..=4)]
-  line = Line { values: values.map(value => Printed.single(value)) }
+  part = Part { values: values.map(value => Printed.single(value)) }
   words = numbers.map(number => "{number}") + [text, "true", "false", "nothing"]
-  expect text_of(line) == words[..line.values.size].join(" ")
-  expect line.bytes() == text_of(line).size + 1
+  expect text_of(part) == words[..part.values.size].join(" ")
+  expect part.bytes() == text_of(part).size + 1
 }
 
 type Drawn = number(Int) | text(Text) | long_text | truth(Bool) | nothing
@@ -39,15 +39,15 @@ test "a list is measured by its text, however it has changed" (changes: List<Cha
       :pop => expect (list.pop() is none) == (words.pop() is none)
     }
 
-    line = Line { values: [:list(Frozen.of(list)), :single(:number(7))] }
-    expect text_of(line) == "[{words.join(", ")}] 7"
-    expect line.bytes() == text_of(line).size + 1
+    part = Part { values: [:list(Frozen.of(list)), :single(:number(7))] }
+    expect text_of(part) == "[{words.join(", ")}] 7"
+    expect part.bytes() == text_of(part).size + 1
   }
 }
 
 test "a long list's text is never held whole" {
   var list = Items.new(), pieces = List<Size>()
   for _ in 0..10_000 { list.push(:truth(true)) }
-  Line { values: [:list(Frozen.of(list))] }.write(piece => pieces.push(piece.size))
+  Part { values: [:list(Frozen.of(list))] }.write(piece => pieces.push(piece.size))
   expect pieces.sum() == 60_000 and pieces.all(size => 0 < size < piece_bytes + 9)
 }

@@ -1,6 +1,6 @@
 // What a student's program does if it isn't rewritten. Only proofs run this. It has no budget, no
 // probes and no counters, so a run that matches it can't depend on any of them.
-import ./output { Line }
+import ./output { Part }
 import ./program { Node, Program }
 import ./workspace { Op, Outcome, Workspace }
 
@@ -15,7 +15,7 @@ pub spec data State {
   outcome: Outcome,
   steps: Int,
   started: List<Size>,
-  output: List<Line>,
+  output: List<Part>,
 }
 
 // The state after some rounds, each of which takes an edge and then runs the code that it leads
@@ -105,7 +105,7 @@ spec fn worked(program: Program, state: State) -> State? {
     :went_on(space, outcome) => {
       next.space = space
       next.outcome = outcome
-      if outcome is :printed(line) { next.output = next.output + [line] }
+      if outcome is :printed(part) { next.output = next.output + [part] }
     }
   }
 

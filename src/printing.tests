@@ -1,8 +1,8 @@
-import ./output { Line }
+import ./output { Part }
 
-// The whole text of a line, for tests to compare.
-pub fn text_of(line: Line) -> Text {
+// The whole text of a part, for tests to compare.
+pub fn text_of(part: Part) -> Text {
   var text = ""
-  line.write(piece => text.add(piece))
+  part.write(piece => text.add(piece))
   text
 }

@@ -1,6 +1,6 @@
 // The text that a student reads.
 import ./machine { Ending, Run }
-import ./output { Line }
+import ./output { Part }
 import ./parser { Mistake }
 import ./rewriter { Rewritten }
 
@@ -17,9 +17,9 @@ pub fn quoted(text: Str) -> Text {
 }
 
 // Quotes a line of output, a piece at a time.
-pub fn write_output_line<E>(line: Line, write: fn(Str) fails E) {
+pub fn write_output_line<E>(part: Part, write: fn(Str) fails E) {
   var has_begun = false
-  line.write(piece => {
+  part.write(piece => {
     write(if has_begun { safe_to_show(piece) } else { quoted(piece) })
     has_begun = true
   })

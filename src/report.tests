@@ -47,9 +47,9 @@ test "control characters are replaced, apart from tabs" {
 
 test "a line of output is quoted as its whole text would be" (drawn: List<Text>) {
   texts = drawn + each([], ["é\r".repeat(5000), ""]) + drawn
-  line = Line { values: texts.map(text => output.Printed.single(:text(Frozen.of(text)))) }
+  part = Part { values: texts.map(text => output.Printed.single(:text(Frozen.of(text)))) }
   var written = ""
-  write_output_line(line, piece => written.add(piece))
+  write_output_line(part, piece => written.add(piece))
   expect written == "{quoted(texts.join(" "))}\n"
 }
 

@@ -1,7 +1,7 @@
 // Runs the student's own computations, a line at a time. A Workspace holds all that student code
 // can read or change. The fuel and the counters aren't in it, and no operation can name them.
 import ./lists { Lists }
-import ./output { Line, Printed }
+import ./output { Part, Printed }
 import ./values { Operator, Value }
 
 // These are written like calls, but they're part of their line, and cost no fuel.
@@ -49,7 +49,7 @@ pub type Op =
 pub type Outcome =
   | done
   | condition_false
-  | printed(Line)         // The line is done, and this is its output.
+  | printed(Part)         // The line is done, and this is its output.
   | call(function: Size)  // The line goes on once the call has returned.
 
 // The variables of one call start at `base` in the stack.
@@ -228,14 +228,14 @@ fn Workspace.next_turn(edit self, slots: ForSlots) -> Outcome {
   :done
 }
 
-fn Workspace.pop_line(edit self, count: Size) -> Line {
+fn Workspace.pop_line(edit self, count: Size) -> Part {
   first = @stack.size - count
   values: List<Printed> = @stack[first..].map(value => {
     if value is :list(id) { :list(@lists.items(id)) } else { :single(value) }
   })
 
   @drop_from(first)
-  Line { values }
+  Part { values }
 }
 
 inline fn Workspace.set(edit self, slot: Size, take value: Value) {

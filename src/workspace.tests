@@ -4,7 +4,7 @@ import ./values { Fault }
 fn number(n: Int) -> Op { :push(:number(n)) }
 
 fn Outcome.text(self) -> Text? {
-  if self is :printed(line) { text_of(line) } else { none }
+  if self is :printed(part) { text_of(part) } else { none }
 }
 
 test "variables keep their values from line to line" {
