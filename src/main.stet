@@ -31,12 +31,17 @@ table Exit        | code: u8 {
   output_lost     | 4
 }
 
-// The machine's claims about output are about its calls of `show`, so none may go round that.
-claim before Part.write(_, _) inside machine.show { not Part.write called }
+// The machine's claims about output are about its calls of `show`, so none may go round that, apart
+// from the end of a line that the run left unfinished.
+claim never uses Part.write except [Output.admit, report.write_output_line]
+
+claim before report.write_output_line(_, _, _) inside machine.show, end_last_line {
+  not report.write_output_line called
+}
 
 // Nor may any go round the limit, or be counted against it twice.
-claim before Part.write(part, _) inside machine.show {
-  Output.admit.calls.size == 1 and Output.admit(_, part) returned true
+claim before report.write_output_line(start, part, _) inside machine.show, end_last_line {
+  Output.admit.calls.size == 1 and last Output.admit(_, part) returned some(held) and held == start
 }
 
 fn main() -> u8 {
@@ -74,15 +79,26 @@ fn run_and_report(
   for line in listing.rewritten_lines(rewritten, lines) { write("{report.quoted(line)}\n") }
   write("\nOutput:\n")
   var shown = Output.new(output_limit)
-  run = machine.run(rewritten, budget, part => {
-    if shown.admit(part) { report.write_output_line(part, write) }
-  })
-
+  run = machine.run(rewritten, budget, part => show_part(part, edit shown, write))
+  end_last_line(edit shown, write)
   if shown.left_out > 0 { write("{report.lines_left_out(shown.left_out)}\n") }
   write("\nTimes that each line ran:\n")
   for row in report.count_rows(rewritten, run, lines) { write("{row}\n") }
   write("\n{report.verdict(run, budget)}\n")
   run.ending
+}
+
+fn show_part(part: Part, edit shown: Output, write: fn(Str) fails io.Error) {
+  if shown.admit(part) is some(start) { report.write_output_line(start, part, write) }
+}
+
+// However a run ends, the student sees how far its last line got.
+fn end_last_line(edit shown: Output, write: fn(Str) fails io.Error) {
+  claim not shown.is_mid_line()
+
+  if shown.is_mid_line() {
+    show_part(Part { values: [], ends_line: true }, edit shown, write)
+  }
 }
 
 table exit_for(ending: Ending) -> Exit {

@@ -1,13 +1,13 @@
 import ./printing { text_of }
 import ./values { Value }
 
-test "a line takes its text's bytes, plus one" (numbers: List<Int>, text: Text) {
+test "a part takes its text's bytes" (numbers: List<Int>, text: Text) {
   others: List<Value> = [:text(Frozen.of(text)), :truth(true), :truth(false), :nothing]
   values = numbers.map(number => Value.number(number)) + others[..each(0..=4)]
-  part = Part { values: values.map(value => Printed.single(value)) }
+  part = Part { values: values.map(value => Printed.single(value)), ends_line: each(true, false) }
   words = numbers.map(number => "{number}") + [text, "true", "false", "nothing"]
   expect text_of(part) == words[..part.values.size].join(" ")
-  expect part.bytes() == text_of(part).size + 1
+  expect part.bytes() == text_of(part).size
 }
 
 type Drawn = number(Int) | text(Text) | long_text | truth(Bool) | nothing
@@ -39,15 +39,48 @@ test "a list is measured by its text, however it has changed" (changes: List<Cha
       :pop => expect (list.pop() is none) == (words.pop() is none)
     }
 
-    part = Part { values: [:list(Frozen.of(list)), :single(:number(7))] }
+    part = Part { values: [:list(Frozen.of(list)), :single(:number(7))], ends_line: true }
     expect text_of(part) == "[{words.join(", ")}] 7"
-    expect part.bytes() == text_of(part).size + 1
+    expect part.bytes() == text_of(part).size
   }
 }
 
 test "a long list's text is never held whole" {
   var list = Items.new(), pieces = List<Size>()
   for _ in 0..10_000 { list.push(:truth(true)) }
-  Part { values: [:list(Frozen.of(list))] }.write(piece => pieces.push(piece.size))
+  part = Part { values: [:list(Frozen.of(list))], ends_line: true }
+  part.write(piece => pieces.push(piece.size))
   expect pieces.sum() == 60_000 and pieces.all(size => 0 < size < piece_bytes + 9)
+}
+
+fn part_of(texts: [Text], ends_line: Bool) -> Part {
+  Part { values: texts.map(text => Printed.single(:text(Frozen.of(text)))), ends_line }
+}
+
+test "a line takes its parts' bytes plus one, and is shown whole or not at all" {
+  limit = each(0..=9)
+  var shown = Output.new(limit)
+  expect shown.admit(part_of(["é"], false)) is none
+  expect shown.admit(part_of(["1", "2"], false)) is none
+  expect shown.admit(part_of(["b"], true)) == if limit >= 7 { "é1 2" } else { none }
+  expect shown.admit(part_of([], true)) == if limit >= 8 { "" } else { none }
+  expect shown.left_out == if limit >= 8 { 0 } else if limit == 7 { 1 } else { 2 }
+}
+
+test "only a part that has some text begins a line, whether or not it fits" {
+  var shown = Output.new(each(0, 99))
+  _ = shown.admit(part_of([], false))
+  _ = shown.admit(part_of([""], false))
+  expect not shown.is_mid_line()
+  _ = shown.admit(part_of(["", ""], false))
+  _ = shown.admit(part_of([""], false))
+  expect shown.is_mid_line()
+  _ = shown.admit(part_of([], true))
+  expect not shown.is_mid_line()
+}
+
+test "no more of a line is held than could be shown" {
+  var shown = Output.new(10)
+  for _ in 0..100 { _ = shown.admit(part_of(["ab"], false)) }
+  expect shown.start.size < 10
 }

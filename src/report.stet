@@ -16,10 +16,11 @@ pub fn quoted(text: Str) -> Text {
   if text.is_empty() { "" } else { "  {safe_to_show(text)}" }
 }
 
-// Quotes a line of output, a piece at a time.
-pub fn write_output_line<E>(part: Part, write: fn(Str) fails E) {
-  var has_begun = false
-  part.write(piece => {
+// Quotes a line of output, which is `start` and then `last`, a piece at a time.
+pub fn write_output_line<E>(start: Str, last: Part, write: fn(Str) fails E) {
+  var has_begun = not start.is_empty()
+  if has_begun { write(quoted(start)) }
+  last.write(piece => {
     write(if has_begun { safe_to_show(piece) } else { quoted(piece) })
     has_begun = true
   })

@@ -46,11 +46,12 @@ test "control characters are replaced, apart from tabs" {
 }
 
 test "a line of output is quoted as its whole text would be" (drawn: List<Text>) {
+  start = each("", "\u{1b}é")
   texts = drawn + each([], ["é\r".repeat(5000), ""]) + drawn
-  part = Part { values: texts.map(text => output.Printed.single(:text(Frozen.of(text)))) }
+  values = texts.map(text => output.Printed.single(:text(Frozen.of(text))))
   var written = ""
-  write_output_line(part, piece => written.add(piece))
-  expect written == "{quoted(texts.join(" "))}\n"
+  write_output_line(start, Part { values, ends_line: true }, piece => written.add(piece))
+  expect written == "{quoted(start + texts.join(" "))}\n"
 }
 
 test "a complaint points at the mistake" {

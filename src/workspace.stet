@@ -235,7 +235,7 @@ fn Workspace.pop_line(edit self, count: Size) -> Part {
   })
 
   @drop_from(first)
-  Part { values }
+  Part { values, ends_line: true }
 }
 
 inline fn Workspace.set(edit self, slot: Size, take value: Value) {
