@@ -58,6 +58,9 @@ pub fn Names.slot(self, name: Str, input: Scanner, start: Size) -> Size {
   @slots.get(name) else fail input.error_at(start, "there's no variable `{name}` here")
 }
 
+// Whether a call of this name is the statement `write`, which a student's own function replaces.
+pub fn Names.is_write(self, name: Str) -> Bool { name == "write" and not @functions.has(name) }
+
 // The operation that a call of this name stands for, and how many arguments it takes. A student's
 // own function comes first.
 fn Names.callee(self, name: Str) -> (Op, Size)? {
@@ -209,13 +212,21 @@ pub fn compile_call(
 ) {
   claim if succeeds { input.remaining() <= (old input).remaining() }
 
+  if names.is_write(name) { fail input.error_at(start, "`write` doesn't give a value") }
   (op, parameter_count) =
     names.callee(name) else fail input.error_at(start, "there's no function `{name}`")
-  count = read_list(edit input, ")", (edit rest) => compile(edit rest, names, edit code))
+  count = compile_arguments(edit input, names, edit code)
   if count != parameter_count {
     expected = parameter_count.with_noun("argument")
     fail input.error_at(start, "`{name}` takes {expected}, but gets {count}")
   }
 
   code.push(op)
+}
+
+// Compiles the arguments after a `(` that has been read, and returns how many there were.
+pub fn compile_arguments(edit input: Scanner, names: Names, edit code: List<Op>) -> Size {
+  claim if succeeds { input.remaining() <= (old input).remaining() }
+
+  read_list(edit input, ")", (edit rest) => compile(edit rest, names, edit code))
 }

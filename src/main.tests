@@ -38,6 +38,45 @@ test "programs with lists and `for` loops get their reports" with scenarios {
   })
 }
 
+test "programs that use `write` get their reports" with scenarios {
+  (name, options, exit_code) = each(
+    ("triangle", "", 0),
+    ("times_table", "", 0),
+    ("parts", "", 0),
+    ("counting", "--fuel 8", 3),
+    ("half_a_line", "", 1),
+    ("empty_writes", "", 0),
+    ("own_write", "", 0),
+  )
+  with_tool(() => {
+    expect run_command(options, input: case_file("{name}.step"))
+      == CommandResult { exit_code, stdout: case_file("{name}.out") }
+  })
+}
+
+test "nothing runs if a `write` is used as a value" with scenarios {
+  source = "fn main() \{\n  print(\"start\")\n  let x = write(1)\n}\n"
+  with_tool(() => {
+    expect run_command("", input: source) == CommandResult {
+      exit_code: 1,
+      stderr: "stepbudget: line 3: `write` doesn't give a value\n    let x = write(1)\n            ^\n",
+    }
+  })
+}
+
+test "a line that the run leaves unfinished is left out if its end doesn't fit" with scenarios {
+  source = "fn main() \{\nprint(1)\nwhile true \{\nwrite(\"é\")\n}\n}\n"
+  (limit, section) = each(
+    (9, "  1\n  ééé\n"),
+    (8, "  1\nLines left out: 1 (see --output)\n"),
+    (1, "Lines left out: 2 (see --output)\n"),
+  )
+  with_tool(() => {
+    ran = run_command("--fuel 4 --output {limit}", input: source)
+    expect ran.exit_code == 3 and ran.stdout.contains("\nOutput:\n{section}\nTimes ")
+  })
+}
+
 test "a `for`'s variable ends with its block" with scenarios {
   source = "fn main() \{\n  for i in 0..3 \{\n    print(i)\n  }\n  print(i)\n}\n"
   with_tool(() => {

@@ -133,8 +133,7 @@ fn Parser.read_statement(edit self, line: Size, edit input: Scanner) {
     }
     "print" => {
       expect_symbol(edit input, "(")
-      count =
-        read_list(edit input, ")", (edit rest) => expressions.compile(edit rest, @names, edit code))
+      count = expressions.compile_arguments(edit input, @names, edit code)
       code.push(:print(count))
       @builder.add_statement(line, code)
     }
@@ -182,7 +181,10 @@ fn Parser.read_call_or_assignment(self, edit input: Scanner) -> List<Op> {
   start = token_start(edit input)
   name = read_name(edit input, expected: "a statement")
   var code = List<Op>()
-  if input.eat_token("(") {
+  if @names.is_write(name) and input.eat_token("(") {
+    count = expressions.compile_arguments(edit input, @names, edit code)
+    code.push(:write(count))
+  } else if input.eat_token("(") {
     expressions.compile_call(name, start, edit input, @names, edit code)
     code.push(:discard)
   } else if input.eat_token("[") {

@@ -84,6 +84,22 @@ test "a mistake in a `for`" {
   expect complaint_in_main("let {word} = 1") == "2:5: expected a name, but `{word}` is a keyword"
 }
 
+test "`write` is a statement, and isn't a reserved word" {
+  expect complaint_in_main(`write (1, "a");let write = [1];write[0] = 2;write = 3;write(write)`)
+    == "none"
+  expect complaint_in_main("write(1 2)") == "2:9: expected `,` or `)`"
+  expect complaint_in_main("print(write)") == "2:7: there's no variable `write` here"
+  before = each("return ", "if ", "print(", "write(", "len(", "let x = [1, ", "for i in 0..")
+  expect complaint_in_main("{before}write(unknown)")
+    == "2:{before.size + 1}: `write` doesn't give a value"
+}
+
+test "a student's own `write` is like any function, even if it comes later" {
+  expect complaint(`fn main() {;let x = write(1);};fn write(a) {;}`) == "none"
+  expect complaint(`fn main() {;write(1, 2);};fn write(a) {;}`)
+    == "2:1: `write` takes 1 argument, but gets 2"
+}
+
 test "a student can't name a counter or the fuel" {
   line = each("$count[0] += 1", "$fuel()", "let $fuel = 9", "print($count[0])", "fn $fuel() \{")
   expect complaint_in_main(line).ends_with("`$` is only for what the rewriter adds")

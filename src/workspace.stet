@@ -38,6 +38,7 @@ pub type Op =
   | builtin(Builtin)
   | call(function: Size)
   | print(count: Size)
+  | write(count: Size)
   | test
   | skip_if_begun(ForSlots, count: Size)
   | begin_range(ForSlots)
@@ -147,7 +148,8 @@ pub fn Workspace.run(edit self, code: [Op]) -> Outcome {
         @resume_at = at
         return :call(function)
       }
-      :print(count) => return :printed(@pop_line(count))
+      :print(count) => return :printed(@pop_part(count, ends_line: true))
+      :write(count) => return :printed(@pop_part(count, ends_line: false))
       :test => return if @pop().as_truth() { :done } else { :condition_false }
       :skip_if_begun(slots, count) => if @stack[@base + slots.cursor()] is :cursor(_) {
         at += count
@@ -228,14 +230,14 @@ fn Workspace.next_turn(edit self, slots: ForSlots) -> Outcome {
   :done
 }
 
-fn Workspace.pop_line(edit self, count: Size) -> Part {
+fn Workspace.pop_part(edit self, count: Size, ends_line: Bool) -> Part {
   first = @stack.size - count
   values: List<Printed> = @stack[first..].map(value => {
     if value is :list(id) { :list(@lists.items(id)) } else { :single(value) }
   })
 
   @drop_from(first)
-  Part { values, ends_line: true }
+  Part { values, ends_line }
 }
 
 inline fn Workspace.set(edit self, slot: Size, take value: Value) {

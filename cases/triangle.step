@@ -1,0 +1,8 @@
+fn main() {
+  for row in 1..5 {
+    for i in 0..row {
+      write("*")
+    }
+    print()
+  }
+}
