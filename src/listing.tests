@@ -1,7 +1,7 @@
 import ./machine
 import ./model { Sample, Stop }
 import ./parser
-import ./printing { text_of }
+import ./printing { text_and_end_of, text_of }
 
 fn listed(source: Str) -> Text {
   lines = source.lines()
@@ -143,7 +143,7 @@ fn compare_listing_with_model(seed: u64, budget: Size) -> Stop? {
     source.push(if line.starts_with("$") { "print(\"{probe}\")" } else { line })
   }
 
-  var output = List<Text>(), spent = 0
+  var output = "", probes = List<Text>(), spent = 0
   rewritten = rewriter.rewrite(parser.parse(source.map(line => line[..])))
   stop: Stop? = {
     ran = machine.run(rewritten, budget + 100, printed => {
@@ -153,7 +153,7 @@ fn compare_listing_with_model(seed: u64, budget: Size) -> Stop? {
         spent += 1
       }
 
-      output.push(line)
+      if line.starts_with("$") { probes.push(line) } else { output.add(text_and_end_of(printed)) }
     })
 
     expect ran.ending is not :out_of_fuel(_)
@@ -167,9 +167,9 @@ fn compare_listing_with_model(seed: u64, budget: Size) -> Stop? {
   }
 
   expect stop == expected.stop and spent == expected.spent
-  expect output.filter(line => not line.starts_with("$")) == expected.output
+  expect output.lines().map(line => Text(line)) == expected.output
   for probe, at in block_of {
-    expect output.count(line => line == probe) == expected.entries[at]
+    expect probes.count(line => line == probe) == expected.entries[at]
   }
 
   stop

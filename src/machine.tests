@@ -1,6 +1,6 @@
 import ./model { Sample }
 import ./parser
-import ./printing { text_of }
+import ./printing { text_and_end_of }
 
 data Seen { ending: Ending, spent: Size, counts: List<Int>, output: Text = "" }
 
@@ -11,7 +11,7 @@ fn run_source(source: Str, budget: Size, max_list_places: Size = 2_000_000) -> S
   ran = run(
     rewriter.rewrite(Program { ..parser.parse(text.lines()), max_list_places }),
     budget,
-    line => output.add("{text_of(line)}\n"),
+    part => output.add(text_and_end_of(part)),
   )
   Seen { ending: ran.ending, spent: ran.spent, counts: ran.counts, output }
 }
@@ -82,6 +82,18 @@ test "`[]` makes a new list each time" {
 test "a student's function replaces the one of its name, and a variable doesn't" {
   source = `fn main() {;let pop = [4];print(push(), pop(pop), pop);};fn push() {;return 1;}`
   expect run_source(source, 9).output == "1 4 []\n"
+}
+
+test "a `write` costs no fuel, and is counted as a `print` is" {
+  (name, output) = each(("write", "11"), ("print", "1\n1\n"))
+  expect run_source("fn main() \{;while true \{;{name}(1);};{name}(2);}", 3)
+    == Seen { ending: :out_of_fuel(1), spent: 3, counts: [1, 3, 2, 0], output }
+}
+
+test "a `write` adds nothing if the run ends while its values are being worked out" {
+  source = `fn f() {;write("in");main();};fn main() {;write("a");write("b", f());}`
+  expect run_source(source, 1).output == "a"
+  expect run_source(source, 3).output == "aina"
 }
 
 fn output_of(body: Str) -> Text {
@@ -158,6 +170,7 @@ test places_for {
   `let a = [1, 2];a = 0;a = [3, 4]`                => 3
   `print([1, 2]);same([1, 2]);len([1, 2]);print([1, 2][0], pop([1, 2]), [1, 2])` => 3
   `print([1, 2], [3, 4])`                          => 6
+  `write([1, 2]);write([3, 4])`                    => 3
   `push([1, 2], 3);let a = [1, 2, 3]`              => 4
   `print([1, 2][len([3]) - 1])`                    => 5
   `for x in [1, 2] {;let a = [x];}`                => 5
@@ -186,8 +199,8 @@ fn compare_with_model(
   expected = sample.run(budget, max_places, max_list_places)
   parsed = parser.parse(sample.lines.map(line => line[..]))
   rewritten = rewriter.rewrite(Program { ..parsed, max_places, max_list_places })
-  var output = List<Text>()
-  ran = run(rewritten, budget, line => output.push(text_of(line)))
+  var output = ""
+  ran = run(rewritten, budget, part => output.add(text_and_end_of(part)))
   var counts = List.filled(sample.lines.size, 0)
   for index, node in rewritten.program.nodes { counts[node.line] = ran.counts[index] }
   stop: model.Stop? = match ran.ending {
@@ -197,7 +210,7 @@ fn compare_with_model(
   }
 
   expect stop == expected.stop and ran.spent == expected.spent
-  expect output == expected.output
+  expect output.lines().map(line => Text(line)) == expected.output
   expect counts == expected.counts
   ran.ending
 }
@@ -246,6 +259,7 @@ test "the made-up programs use the whole language" {
   starts = [
     "let ", "a = ", "f1(", "main()", "print()", "return\n", "return ", "if ", "} else if ",
     "while ", "break", "continue", "fn f1()", "fn f1(a, b, fuel)", "a[", "for ", "push(", "pop(",
+    "write()", "write(\"\")", "write([", "write(f", "write = ", "write[",
   ]
   for start in starts { expect ran.contains("\n{start}") }
 

@@ -5,7 +5,7 @@ import random { Rng }
 const function_count = 4
 
 // There are few names, so that a later block often declares one again.
-const variable_names: List<Text> = ["a", "b", "fuel", "count", "iffy", "f0", "pop"]
+const variable_names: List<Text> = ["a", "b", "fuel", "count", "iffy", "f0", "pop", "write"]
 const texts: List<Text> = ["", "tea", `} # é {`]
 const arithmetic: List<Text> = ["+", "-", "*", "/", "%"]
 const orderings: List<Text> = ["<", "<=", ">", ">="]
@@ -31,6 +31,7 @@ type Statement =
   | replace(variable: Text, position: Expression, Expression)
   | evaluate(Expression)
   | print(List<Expression>)
+  | write(List<Expression>)
   | choose(arms: List<Arm>, last_line: Size, last_body: List<Line>)
   | repeat(Expression, List<Line>)
   | for_each(variable: Text, operands: List<Expression>, List<Line>)  // Over `xs`, or `a..b`.
@@ -128,7 +129,7 @@ fn Sample.statements(edit self, depth: Int, is_in_loop: Bool) -> List<Line> {
 }
 
 fn Sample.statement(edit self, depth: Int, is_in_loop: Bool) -> Statement {
-  match @rng.below(26) {
+  match @rng.below(29) {
     0..=2 if depth < 3 => @choice(depth, is_in_loop)
     3..=4 if depth < 3 => {
       condition = @expression(:truth, 0)
@@ -158,6 +159,11 @@ fn Sample.statement(edit self, depth: Int, is_in_loop: Bool) -> Statement {
     }
     15..=17 if @operand(:list) is :variable(name) => @list_change(name)
     18..=20 if depth < 3 and @unused_name() is some(name) => @for_each(name, depth)
+    21..=23 => {
+      items = List.filled_by(@rng.below(4), _ => @expression(@kind(), 0))
+      _ = @write("write({@sources(items)})")
+      :write(items)
+    }
     else => @assignment()
   }
 }
@@ -373,6 +379,7 @@ pub data Tally {
   counts: List<Int>,
   entries: List<Int>,
   output: List<Text> = [],
+  unfinished_line: Text = "",
   stop: Stop? = none,
 }
 
@@ -392,8 +399,11 @@ pub fn Sample.run(
     :nothing
   }
 
+  if tally.unfinished_line != "" { tally.end_line() }
   tally
 }
+
+fn Tally.end_line(edit self) { @output.push(replace(edit @unfinished_line, "")) }
 
 fn Tally.charge(edit self, line: Size) {
   if @spent == @budget { fail Stop.no_fuel(line) }
@@ -444,9 +454,10 @@ fn Tally.statement(edit self, sample: Sample, line: Line, edit variables: Variab
       @lists[id][index] = value
     }
     :evaluate(call) => _ = @value(sample, call, at, variables)
-    :print(items) => {
+    :print(items) | :write(items) => {
       printed = @values(sample, items, at, variables).map(value => value.printed(@lists))
-      @output.push(printed.join(" "))
+      @unfinished_line.add(printed.join(" "))
+      if line.statement is :print(_) { @end_line() }
     }
     :leave_loop => return :broke
     :next_turn => return :continued

@@ -6,3 +6,7 @@ pub fn text_of(part: Part) -> Text {
   part.write(piece => text.add(piece))
   text
 }
+
+pub fn text_and_end_of(part: Part) -> Text {
+  text_of(part) + (if part.ends_line { "\n" } else { "" })
+}
