@@ -36,4 +36,5 @@ None.
 - An added check or counter has the indent of the line that opens its block, plus the file's first indent. Two spaces stand in for a first indent that's missing, or has more than 8 characters.
 - A printed line is measured for `--output` as the student printed it, before the report indents it or replaces any characters.
 - A line that's built by `write`s is one line for `--output`, so it's shown whole or left out whole. One that the run ends for the student takes its bytes plus one, like any other.
+- A line that's shown can be of any length. If `write`s put more than 1,000,000 bytes on one, which takes a high `--output`, the program is run a second time to show that line and the later ones. That takes time, but doesn't change the report.
 - The student's text and output are indented in the report, and these are shown as U+FFFD: control characters other than tabs, Unicode's line and paragraph separators, and marks that change the direction of text.

@@ -32,8 +32,8 @@ table Exit        | code: u8 {
 }
 
 // The machine's claims about output are about its calls of `show`, so none may go round that, apart
-// from the end of a line that the run left unfinished.
-claim never uses Part.write except [Output.admit, report.write_output_line]
+// from the end of a line that the run left unfinished, and the lines that were put off.
+claim never uses Part.write except [Output.admit, report.write_output_line, write_put_off_lines]
 
 claim before report.write_output_line(_, _, _) inside machine.show, end_last_line {
   not report.write_output_line called
@@ -57,9 +57,10 @@ fn main() -> u8 {
   }
 
   rewritten = rewriter.rewrite(program)
+  var shown = Output.new(options.output)
   var exit = Exit.finished
   io.with_stdout(add => {
-    ending = run_and_report(rewritten, lines, options.fuel, options.output, text => add(text))
+    ending = run_and_report(rewritten, lines, options.fuel, edit shown, text => add(text))
     exit = exit_for(ending)
   }) catch e {
     return give_up(:output_lost, "the output is incomplete: {e}")
@@ -72,15 +73,15 @@ fn run_and_report(
   rewritten: Rewritten,
   lines: [Str],
   budget: Size,
-  output_limit: Size,
+  edit shown: Output,
   write: fn(Str) fails io.Error,
 ) -> Ending {
   write("{report.rewritten_heading(rewritten)}\n")
   for line in listing.rewritten_lines(rewritten, lines) { write("{report.quoted(line)}\n") }
   write("\nOutput:\n")
-  var shown = Output.new(output_limit)
   run = machine.run(rewritten, budget, part => show_part(part, edit shown, write))
   end_last_line(edit shown, write)
+  if shown.put_off > 0 { write_put_off_lines(rewritten, budget, shown, write) }
   if shown.left_out > 0 { write("{report.lines_left_out(shown.left_out)}\n") }
   write("\nTimes that each line ran:\n")
   for row in report.count_rows(rewritten, run, lines) { write("{row}\n") }
@@ -99,6 +100,23 @@ fn end_last_line(edit shown: Output, write: fn(Str) fails io.Error) {
   if shown.is_mid_line() {
     show_part(Part { values: [], ends_line: true }, edit shown, write)
   }
+}
+
+// A program has no input, so it prints the same again. This time it's known which lines fit, and
+// their parts can be written as they come.
+fn write_put_off_lines(
+  rewritten: Rewritten,
+  budget: Size,
+  shown: Output,
+  write: fn(Str) fails io.Error,
+) {
+  var line = 0, has_begun = false
+  _ = machine.run(rewritten, budget, part => {
+    if shown.is_put_off(line) { report.write_output_part(part, edit has_begun, write) }
+    if part.ends_line { line += 1 }
+  })
+
+  if has_begun { write("\n") }
 }
 
 table exit_for(ending: Ending) -> Exit {

@@ -164,6 +164,36 @@ test "a limit on output keeps the lines that fit, and changes nothing else" (
   })
 }
 
+// Checks a made-up program's output at limits all round the ends of its lines, when little of a
+// line can be held. Returns whether any line was put off.
+fn compare_put_off_lines(seed: u64, budget: Size, max_held: Size) -> Bool {
+  sample = Sample.new(seed)
+  printed = sample.run(budget).output
+  lines = sample.lines.map(line => line[..])
+  rewritten = rewriter.rewrite(parser.parse(lines))
+  var was_put_off = false
+  for line_count in [0, 1, printed.size / 2, printed.size] {
+    edge = printed.first_items(line_count).sum(line => line.size + 1)
+    for limit in max(edge - 1, 0)..=edge + 1 {
+      var shown = Output.new(limit, max_held), text = ""
+      _ = run_and_report(rewritten, lines, budget, edit shown, piece => text.add(piece))
+      section = cut_short(printed, limit).map(line => "{line}\n").join("")
+      expect text.contains("\nOutput:\n{section}\nTimes that")
+      if shown.put_off > 0 { was_put_off = true }
+    }
+  }
+
+  was_put_off
+}
+
+test "lines that are put off are shown just as held ones are" (seed: u64, budget: u8) {
+  _ = compare_put_off_lines(seed, budget, each(0, 8))
+}
+
+test "many of the made-up programs have lines that are put off" {
+  expect List.filled_by(500, seed => compare_put_off_lines(u64(seed), 50, 2)).count(was => was) > 50
+}
+
 // The made-up programs have short texts and small budgets, so they never get this far.
 test "a report keeps long output, large counts and the results of deep calls" with scenarios {
   text = " wide ".repeat(2000)

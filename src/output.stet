@@ -61,56 +61,77 @@ pub fn Part.bytes(self) -> i128 {
 // Decides which lines are shown. That can't be told of a line until it ends, so `start` holds the
 // text of its earlier parts, and `begun` counts their bytes. Only proofs have `sizes`, with the
 // bytes of every line that has ended.
+//
+// If a line that's to be shown had more than `max_held` such bytes, it's put off, along with the
+// later ones, for a second run to write. So a high limit can't exhaust memory.
 pub type Output {
   limit: Size,
+  max_held: Size,
+  written: Int = 0,
+  pub readonly put_off: Int = 0,
   pub readonly left_out: Int = 0,
   used: Size = 0,
   begun: i128 = 0,
   start: Text = "",
   sizes: ProofOnly<List<i128>> = proof_only([]),
 }
-  claim @begun >= 0
-  claim 0 <= @left_out <= @sizes.size
+  claim @begun >= 0 and @written >= 0 and @put_off >= 0 and @left_out >= 0
+  claim @written + @put_off + @left_out == @sizes.size
 
   // The lines that are shown are the first ones. They fit, and one more wouldn't.
   claim @used == @sizes[..@sizes.size - @left_out].sum() and @used <= @limit
   claim if @left_out > 0 { @used + @sizes[@sizes.size - @left_out] > @limit }
 
-pub fn Output.new(limit: Size) -> Output { Output { limit } }
+// Only tests change `max_held`. It's well above the default limit, so few programs are run twice.
+pub fn Output.new(limit: Size, max_held: Size = 1_000_000) -> Output { Output { limit, max_held } }
 
 pub fn Output.is_mid_line(self) -> Bool { @begun > 0 }
 
-// Takes the next part into account. If that ends a line that's to be shown, this returns the text
-// that comes before it in the line.
+// Lines of output are counted from 0 here.
+pub fn Output.is_put_off(self, line: Int) -> Bool { @written <= line < @written + @put_off }
+
+// Takes the next part into account. If that ends a line that's to be written now, this returns the
+// text that comes before it in the line.
 pub fn Output.admit(edit self, part: Part) -> Text? {
-  claim @limit == old @limit
+  claim @limit == old @limit and @max_held == old @max_held
   claim if part.ends_line {
-    @sizes == old @sizes + [old @begun + part.bytes() + 1]
-      and @begun == 0
-      and @left_out == if result is none { old @left_out + 1 } else { 0 }
+    @sizes == old @sizes + [old @begun + part.bytes() + 1] and @begun == 0
   } else {
-    @sizes == old @sizes
-      and @begun == old @begun + part.bytes()
-      and @left_out == old @left_out
-      and result is none
+    @sizes == old @sizes and @begun == old @begun + part.bytes()
   }
+
+  claim (result is not none)
+    == (part.ends_line and @left_out == 0 and old @put_off == 0 and old @begun <= @max_held)
+  claim @written == old @written + (if result is none { 0 } else { 1 })
 
   if not part.ends_line {
     @begun += part.bytes()
-    if @left_out == 0 and @begun < @limit - @used { part.write(piece => @start.add(piece)) }
+    if @is_holding() { part.write(piece => @start.add(piece)) }
     return none
   }
 
+  is_held = @is_holding()
   begun = replace(edit @begun, 0)
   @sizes = proof_only(@sizes + [begun + part.bytes() + 1])
   if @left_out == 0 {
     bytes = begun + part.bytes() + 1
     if bytes <= @limit - @used {
       @used += Int(bytes)
-      return replace(edit @start, "")
+      if is_held {
+        @written += 1
+        return replace(edit @start, "")
+      }
+
+      @put_off += 1
+      return none
     }
   }
 
   @left_out += 1
   none
+}
+
+// Whether the line so far could still be written as soon as it ends.
+fn Output.is_holding(self) -> Bool {
+  @left_out == 0 and @put_off == 0 and @begun <= @max_held and @begun < @limit - @used
 }

@@ -79,8 +79,18 @@ test "only a part that has some text begins a line, whether or not it fits" {
   expect not shown.is_mid_line()
 }
 
-test "no more of a line is held than could be shown" {
-  var shown = Output.new(10)
+test "no more of a line is held than could be shown, or than `max_held`" {
+  var shown = each(Output.new(10), Output.new(1000, max_held: 9))
   for _ in 0..100 { _ = shown.admit(part_of(["ab"], false)) }
   expect shown.start.size < 10
+}
+
+test "a line that fits but wasn't held is put off, with the later ones that fit" {
+  var shown = Output.new(9, max_held: 2)
+  _ = shown.admit(part_of(["ab"], false))
+  expect shown.admit(part_of([], true)) == "ab"
+  _ = shown.admit(part_of(["abc"], false))
+  for _ in 0..4 { expect shown.admit(part_of([], true)) is none }
+  expect List.filled_by(5, line => shown.is_put_off(line)) == [false, true, true, true, false]
+  expect shown.left_out == 1
 }

@@ -20,12 +20,20 @@ pub fn quoted(text: Str) -> Text {
 pub fn write_output_line<E>(start: Str, last: Part, write: fn(Str) fails E) {
   var has_begun = not start.is_empty()
   if has_begun { write(quoted(start)) }
-  last.write(piece => {
+  write_output_part(last, edit has_begun, write)
+}
+
+// `has_begun` says whether the line has any text yet, and so has had its indent.
+pub fn write_output_part<E>(part: Part, edit has_begun: Bool, write: fn(Str) fails E) {
+  part.write(piece => {
     write(if has_begun { safe_to_show(piece) } else { quoted(piece) })
-    has_begun = true
+    if not piece.is_empty() { has_begun = true }
   })
 
-  write("\n")
+  if part.ends_line {
+    write("\n")
+    has_begun = false
+  }
 }
 
 // A student's text mustn't be able to act on a teacher's terminal.

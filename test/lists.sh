@@ -29,6 +29,7 @@ expect_case crowded 1 --fuel 3000000
 # Each of these runs again and again on a list of 2^20 items, which is where its room runs out.
 for statements in \
   'print(xs, xs);xs[0] = len(xs)' \
+  'write(xs, xs);xs[0] = len(xs)' \
   'let ys = same(xs);ys[0] = xs[1]' \
   'for x in xs {;xs[0] = x;break;}' \
   'push(xs, 1);pop(xs);pop(xs);push(xs, 1)'
