@@ -89,7 +89,7 @@ fn run_and_report(
   run.ending
 }
 
-fn show_part(part: Part, edit shown: Output, write: fn(Str) fails io.Error) {
+inline fn show_part(part: Part, edit shown: Output, write: fn(Str) fails io.Error) {
   if shown.admit(part) is some(start) { report.write_output_line(start, part, write) }
 }
 

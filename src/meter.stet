@@ -83,8 +83,10 @@ pub fn Meter.call(edit self, function: Size) -> Move {
   @follow(root, @rewritten.program.nodes[root].next)
 }
 
-// Leaves the current line, by its second edge if it has a condition that turned out false.
-pub fn Meter.advance(edit self, condition_failed: Bool) -> Move {
+// Leaves the current line, by its second edge if it has a condition that turned out false. It's
+// inline because main has two copies of the machine's loop, which would otherwise be a sixth
+// slower.
+pub inline fn Meter.advance(edit self, condition_failed: Bool) -> Move {
   claim (old self).current() is some(node)
     and (if condition_failed { node.otherwise } else { node.next }) is some(edge)
     and @has_tried(old self, edge, result)

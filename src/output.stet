@@ -92,7 +92,7 @@ pub fn Output.is_put_off(self, line: Int) -> Bool { @written <= line < @written 
 
 // Takes the next part into account. If that ends a line that's to be written now, this returns the
 // text that comes before it in the line.
-pub fn Output.admit(edit self, part: Part) -> Text? {
+pub inline fn Output.admit(edit self, part: Part) -> Text? {
   claim @limit == old @limit and @max_held == old @max_held
   claim if part.ends_line {
     @sizes == old @sizes + [old @begun + part.bytes() + 1] and @begun == 0
