@@ -97,6 +97,9 @@ inline fn show_part(part: Part, edit shown: Output, write: fn(Str) fails io.Erro
 fn end_last_line(edit shown: Output, write: fn(Str) fails io.Error) {
   claim not shown.is_mid_line()
 
+  // It adds no text, and no line of its own.
+  claim before Output.admit(_, part) { (old shown).is_mid_line() and part.values.is_empty() }
+
   if shown.is_mid_line() {
     show_part(Part { values: [], ends_line: true }, edit shown, write)
   }
@@ -110,6 +113,8 @@ fn write_put_off_lines(
   shown: Output,
   write: fn(Str) fails io.Error,
 ) {
+  claim before report.write_output_part(_, _, _) { last Output.is_put_off(shown, _) returned true }
+
   var line = 0, has_begun = false
   _ = machine.run(rewritten, budget, part => {
     if shown.is_put_off(line) { report.write_output_part(part, edit has_begun, write) }

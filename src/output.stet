@@ -58,9 +58,11 @@ pub fn Part.bytes(self) -> i128 {
   max(@values.sum(printed => i128(printed.bytes()) + 1) - 1, 0)
 }
 
+// The bytes of every line that has ended.
+spec data Ended { sizes: List<Int> }
+
 // Decides which lines are shown. That can't be told of a line until it ends, so `start` holds the
-// text of its earlier parts, and `begun` counts their bytes. Only proofs have `sizes`, with the
-// bytes of every line that has ended.
+// text of its earlier parts, and `begun` counts their bytes.
 //
 // If a line that's to be shown had more than `max_held` such bytes, it's put off, along with the
 // later ones, for a second run to write. So a high limit can't exhaust memory.
@@ -73,14 +75,14 @@ pub type Output {
   used: Size = 0,
   begun: i128 = 0,
   start: Text = "",
-  sizes: ProofOnly<List<i128>> = proof_only([]),
+  ended: ProofOnly<Ended> = proof_only(Ended { sizes: [] }),
 }
   claim @begun >= 0 and @written >= 0 and @put_off >= 0 and @left_out >= 0
-  claim @written + @put_off + @left_out == @sizes.size
+  claim @written + @put_off + @left_out == @ended.sizes.size
 
   // The lines that are shown are the first ones. They fit, and one more wouldn't.
-  claim @used == @sizes[..@sizes.size - @left_out].sum() and @used <= @limit
-  claim if @left_out > 0 { @used + @sizes[@sizes.size - @left_out] > @limit }
+  claim @used == @ended.sizes[..@ended.sizes.size - @left_out].sum() and @used <= @limit
+  claim if @left_out > 0 { @used + @ended.sizes[@ended.sizes.size - @left_out] > @limit }
 
 // Only tests change `max_held`. It's well above the default limit, so few programs are run twice.
 pub fn Output.new(limit: Size, max_held: Size = 1_000_000) -> Output { Output { limit, max_held } }
@@ -88,21 +90,33 @@ pub fn Output.new(limit: Size, max_held: Size = 1_000_000) -> Output { Output { 
 pub fn Output.is_mid_line(self) -> Bool { @begun > 0 }
 
 // Lines of output are counted from 0 here.
-pub fn Output.is_put_off(self, line: Int) -> Bool { @written <= line < @written + @put_off }
+pub fn Output.is_put_off(self, line: Int) -> Bool {
+  // A line that's shown is either written at once or put off, and no other line is put off.
+  claim result == (@written <= line < @ended.sizes.size - @left_out)
+
+  @written <= line < @written + @put_off
+}
 
 // Takes the next part into account. If that ends a line that's to be written now, this returns the
 // text that comes before it in the line.
 pub inline fn Output.admit(edit self, part: Part) -> Text? {
   claim @limit == old @limit and @max_held == old @max_held
   claim if part.ends_line {
-    @sizes == old @sizes + [old @begun + part.bytes() + 1] and @begun == 0
+    @ended.sizes == old @ended.sizes + [old @begun + part.bytes() + 1] and @begun == 0
   } else {
-    @sizes == old @sizes and @begun == old @begun + part.bytes()
+    @ended.sizes == old @ended.sizes and @begun == old @begun + part.bytes()
   }
 
   claim (result is not none)
     == (part.ends_line and @left_out == 0 and old @put_off == 0 and old @begun <= @max_held)
   claim @written == old @written + (if result is none { 0 } else { 1 })
+
+  // No text is built for a line that's known not to fit, or beyond what may be held.
+  claim before Part.write(_, _) {
+    old @left_out == 0
+      and old @used + old @begun + part.bytes() < old @limit
+      and old @begun + part.bytes() <= old @max_held
+  }
 
   if not part.ends_line {
     @begun += part.bytes()
@@ -112,7 +126,7 @@ pub inline fn Output.admit(edit self, part: Part) -> Text? {
 
   is_held = @is_holding()
   begun = replace(edit @begun, 0)
-  @sizes = proof_only(@sizes + [begun + part.bytes() + 1])
+  @ended = proof_only(Ended { sizes: @ended.sizes + [begun + part.bytes() + 1] })
   if @left_out == 0 {
     bytes = begun + part.bytes() + 1
     if bytes <= @limit - @used {
