@@ -9,7 +9,7 @@ It rewrites a program with a fuel check at the top of each function and loop, an
 
 With no file, it reads standard input. A call costs one step of fuel, and so does a turn of a loop. The budget is 1,000,000 steps unless `--fuel` gives another.
 
-At most 100,000 bytes of the program's output are shown, unless `--output` gives another limit. A line takes its UTF-8 bytes, plus one. The first line that doesn't fit is left out, with every later one, and the output then ends with a line such as `Lines left out: 1,996 (see --output)`. The program runs on just the same.
+At most 100,000 bytes of the program's output are shown, unless `--output` gives another limit. A line takes its UTF-8 bytes, plus one, however many `write`s it was built from. The first line that doesn't fit is left out, with every later one, and the output then ends with a line such as `Lines left out: 1,996 (see --output)`. The program runs on just the same.
 
 The first example prints [examples/collatz.out](examples/collatz.out). Its loop is rewritten with two counters,
 
@@ -54,7 +54,7 @@ A program is a list of functions, and starts at `fn main()`. Each statement has 
 | | |
 |-|-|
 | Functions | `fn name(a, b) {` … `}` |
-| Statements | `let x = 1`, `x = 2`, `xs[i] = 3`, `name(1, 2)`, `print("x is", x)`, `return`, `return x` |
+| Statements | `let x = 1`, `x = 2`, `xs[i] = 3`, `name(1, 2)`, `print("x is", x)`, `write("*")`, `return`, `return x` |
 | Choices | `if x < 1 {` … `} else if x < 2 {` … `} else {` … `}` |
 | Loops | `while x < 9 {` … `}`, `for i in 0..9 {` … `}`, `for x in xs {` … `}`, with `break` and `continue` |
 | Values | 64-bit whole numbers, `true`, `false`, `"text"` and lists such as `[3, 1, 2]` |
@@ -97,8 +97,22 @@ The loop's variable is new, and lasts for the block. Assigning to it doesn't aff
 
 A `for` is rewritten, charged and counted just as a `while` is. Its line counts each look for a next value, so a loop that runs to its end in three turns has a count of 4. [cases/sort.step](cases/sort.step) is a bubble sort, and [cases/sort.out](cases/sort.out) is its report.
 
+### `write`
+    for row in 1..4 {
+      for i in 0..row {
+        write("*")
+      }
+      print()
+    }
+
+This prints the lines `*`, `**` and `***`. `write(a, b)` works out its values and shows them just as `print` does, with one space between them, but it doesn't end the line. The next `write` or `print`, in any function, goes on with the same line, and no space is added there. So `write("a")`, `write(1, 2)` and `print("b")` make the line `a1 2b`, and a bare `print()` just ends the line. [cases/times_table.step](cases/times_table.step) lines up a times table, and [cases/times_table.out](cases/times_table.out) is its report.
+
+A list is shown as it was at that `write`. `write()` and `write("")` add nothing and don't begin a line. Nor does a `write` add anything if the run ends while its values are being worked out. If a run finishes, fails or runs out of fuel in the middle of a line, that line is ended for it, and is shown if it fits in `--output`.
+
+A `write` costs no fuel, and is counted as a `print` is. It's a statement, so `let x = write(1)` is reported before anything runs, with `` `write` doesn't give a value ``. It isn't a reserved word: a function of your own called `write` replaces it, and a variable may have the name.
+
 ### Memory
-Unfinished calls hold at most 10,000,000 *places* in all, and a call that would go above that ends the run with an error. A call holds one place, plus the most variables that its function can have in scope at once, parameters included. A value that waits while a call runs holds one too: an earlier argument of a call or a `print`, an earlier item in `[a, b]`, an earlier operand in `xs[i]`, `xs[i] = v` or `a..b`, or the left side of an operator other than `and` and `or`. A call's own arguments count only as its parameters. A list is one value here, and a `for` is three variables in its block.
+Unfinished calls hold at most 10,000,000 *places* in all, and a call that would go above that ends the run with an error. A call holds one place, plus the most variables that its function can have in scope at once, parameters included. A value that waits while a call runs holds one too: an earlier argument of a call, a `print` or a `write`, an earlier item in `[a, b]`, an earlier operand in `xs[i]`, `xs[i] = v` or `a..b`, or the left side of an operator other than `and` and `or`. A call's own arguments count only as its parameters. A list is one value here, and a `for` is three variables in its block.
 
 Lists have 2,000,000 places of their own. A list takes one, plus one for each item, however many variables share it. It keeps them only while it's held by a variable in scope in some unfinished call, an unfinished `for` or an operand in use, and `pop` gives back one. Making a list or a `push` that would go above the limit ends the run at that line, with the error `the lists need too much memory`. Any other error of that operation comes first.
 
@@ -112,7 +126,8 @@ The proofs start from a program's flow graph, and cover the rewriter, the machin
 - Until it's stopped, a run does what the plain program does. It runs the same lines on the same values, produces the same output, and finishes or fails in the same way. So none of those depends on the fuel or the counters (src/machine.stet and src/main.stet).
 - Each count that's worked out is how often that line's code was run from its beginning, or for a `fn` line how often it was called, however the run ends (src/machine.stet, src/meter.stet and src/recovery.stet).
 - While there's fuel, a call is refused just when the calls and values that the machine would then store are above the limit on places. It isn't counted or charged, and no line runs after it (src/machine.stet and src/plain.stet).
-- The lines of output that are chosen to be shown are the first ones. Their sizes add up to no more than the limit, the next wouldn't fit, and the rest are counted exactly. No line is written without being chosen (src/output.stet and src/main.stet).
+- The lines of output that are chosen to be shown are the first ones. Their sizes add up to no more than the limit, the next wouldn't fit, and the rest are counted exactly. A line's size is the sum of its `write`s' and its `print`'s, plus one. No line is written without being chosen, though for a second run (below) it's only tested that the right line is asked about (src/output.stet and src/main.stet).
+- A `write`'s text is only kept while its line could still be shown, and has no more than a fixed number of bytes (src/output.stet).
 - The lists that are stored take one place each and one for each item, and never go above their limit. Making a list or a `push` is refused just when it would go above that, or would put a list in a list. A list is stored until its count of holders falls to zero. Keeping that count right is only tested (src/lists.stet).
 - Given a stored list, and a number for any position, reading, replacing, `push` and `pop` give the right items and change no other list. A position is refused just when it's outside the list, and a `pop` just when the list is empty. The size that's kept for a list's text is the sum of its items' sizes (src/lists.stet and src/items.stet).
 - Whatever the student's code does, each counter holds just how often its edge was taken (src/meter.stet).
@@ -123,10 +138,12 @@ The proofs start from a program's flow graph, and cover the rewriter, the machin
 
 **Only tested,** mostly on generated programs that use the whole language, against a separate interpreter that counts every line directly:
 - The source is read into the right graph: its edges, which lines are loops, and where in the text each edge's place is. A `for` gets the same graph as a `while`, so the proofs about fuel and counts cover both.
+- A `write` is read as an ordinary statement, so the proofs about fuel and counts cover it. A line has the text of its `write`s in order, and is ended when the run ends.
+- If `write`s put more than 1,000,000 bytes on a line that's to be shown, the program is run a second time to write that line and the later ones. The output is the same as if it had been kept.
 - A line computes the right values, a `for` gives the right ones, and a call passes the right arguments and result. The plain program shares that code with the real run.
 - What the machine stores comes to just the places that the language describes, and a line's size is that of its text.
 - A list is stored just while a variable in scope, an unfinished `for` or an operand holds it. The interpreter finds those by searching, and the two are compared at every limit below 30.
-- Longer lists don't make steps slower. test/lists.sh prints, changes, passes and loops over a list of a million items, about a million times each, within a time limit.
+- Longer lists don't make steps slower. test/lists.sh prints, writes, changes, passes and loops over a list of a million items, about a million times each, within a time limit.
 - The numbers of counters hold for each function by itself.
 - The listing's rows are written as the right text. Run as it's written, that text gives the model's output and counts, and its own fuel checks stop it at the same line. Its size is in proportion to the source's.
 - The command uses the right program, budget and limits, prints each chosen line of output and the number left out, prints each count beside the right line, and exits with the right code.
