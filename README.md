@@ -46,7 +46,7 @@ A run that's stopped gets its counts too, with `>` at the line where it stopped.
 | 4 | The report couldn't be written |
 | 102 | Memory ran out, so there are no counts |
 
-With the default `--output`, a program of up to 1 MB takes less than 1 GB of memory, whatever its fuel and whatever it does with lists. Apart from output that's shown, longer lists don't make the average step slower. A step costs the same however long it takes, and time has no limit of its own. So to run programs that you don't trust, limit the command's time yourself.
+With the default `--output`, a program of up to 1 MB takes less than 1 GB of memory, whatever its fuel and whatever it does with lists. That's the rule, but it isn't met yet: with high fuel, a program that's written for the purpose can take 1.3 GB ([REVIEWS.md](REVIEWS.md)). Apart from output that's shown, longer lists don't make the average step slower. A step costs the same however long it takes, and time has no limit of its own. So to run programs that you don't trust, limit the command's time and memory yourself.
 
 ## The teaching language
 A program is a list of functions, and starts at `fn main()`. Each statement has a line to itself, and `#` starts a comment.
@@ -117,36 +117,36 @@ Unfinished calls hold at most 10,000,000 *places* in all, and a call that would 
 Lists have 2,000,000 places of their own. A list takes one, plus one for each item, however many variables share it. It keeps them only while it's held by a variable in scope in some unfinished call, an unfinished `for` or an operand in use, and `pop` gives back one. Making a list or a `push` that would go above the limit ends the run at that line, with the error `the lists need too much memory`. Any other error of that operation comes first.
 
 ## What's proved, and what isn't
-The proofs start from a program's flow graph, and cover the rewriter, the machine and the layout of the listing. Several compare a run with the *plain* program, which is the same graph run with no budget, probes or counters (src/plain.stet). They all assume that memory doesn't run out.
+The proofs start from a program's flow graph, which has a node for each line that does something and an edge for each way on from it. That the source is read into the right graph is only tested, and so is the text of the report. Several proofs compare a run with the *plain* program, which is the same graph run with no fuel checks or counters (src/plain.stet). They all assume that the command doesn't panic or run out of memory.
 
 **Proved**
 - Reading, rewriting and running a program always end, apart from waiting for input or output (src/main.stet). Every call, and every cycle inside a function, passes through a fuel check (src/rewriter.stet).
 - A run spends no more than its budget, and no line runs more times than the budget (src/machine.stet).
-- The fuel that's spent is just the number of calls and turns of loops. A run is only stopped when the whole budget is spent and it needs another of those, so a program that can end within its budget is never stopped. One that ends at the limit on places needs a step left for the call that's refused (src/rewriter.stet and src/machine.stet).
+- Each call and each turn of a loop costs one step, and nothing else costs any. A run is only out of fuel when it needs another step and has none left, so a program that can end within its budget is never stopped (src/rewriter.stet and src/machine.stet).
 - Until it's stopped, a run does what the plain program does. It runs the same lines on the same values, produces the same output, and finishes or fails in the same way. So none of those depends on the fuel or the counters (src/machine.stet and src/main.stet).
-- Each count that's worked out is how often that line's code was run from its beginning, or for a `fn` line how often it was called, however the run ends (src/machine.stet, src/meter.stet and src/recovery.stet).
-- While there's fuel, a call is refused just when the calls and values that the machine would then store are above the limit on places. It isn't counted or charged, and no line runs after it (src/machine.stet and src/plain.stet).
-- The lines of output that are chosen to be shown are the first ones. Their sizes add up to no more than the limit, the next wouldn't fit, and the rest are counted exactly. A line's size is the sum of its `write`s' and its `print`'s, plus one. No line is written without being chosen, though for a second run (below) it's only tested that the right line is asked about (src/output.stet and src/main.stet).
-- A `write`'s text is only kept while its line could still be shown, and has no more than a fixed number of bytes (src/output.stet).
-- The lists that are stored take one place each and one for each item, and never go above their limit. Making a list or a `push` is refused just when it would go above that, or would put a list in a list. A list is stored until its count of holders falls to zero. Keeping that count right is only tested (src/lists.stet).
-- Given a stored list, and a number for any position, reading, replacing, `push` and `pop` give the right items and change no other list. A position is refused just when it's outside the list, and a `pop` just when the list is empty. The size that's kept for a list's text is the sum of its items' sizes (src/lists.stet and src/items.stet).
+- However a run ends, each line's count is how often that line started, and a `fn` line's is how often it was called (src/machine.stet, src/meter.stet and src/recovery.stet).
+- A call is refused just when it would go above the limit on places. It isn't counted or charged, and no line runs after it. If there's no step left for that call, the run is out of fuel instead (src/machine.stet and src/plain.stet).
+- The lines of output that are chosen to be shown are the first ones: they fit in `--output`, the next wouldn't, and the rest are counted exactly. A line that's built by `write`s is measured as one line. That every `print` and `write` is taken into account, and that the report has just the chosen lines, is only tested (src/output.stet and src/main.stet).
+- A `write`'s text is only saved if its line, so far, could still be shown and is within a fixed size. That the text is let go once the line is shown is only tested (src/output.stet).
+- A list takes one place, plus one for each item, and the lists never go above their limit. Making a list or a `push` is refused just when it would go above that, or would put a list in a list. That a list gives back its places at the right time is only tested (src/lists.stet).
+- Reading or replacing an item, `push` and `pop` give the right items and change no other list. A number is refused as a position just when it's outside the list, and a `pop` just when the list is empty. However a list has changed, `--output` measures it by the items that it has now (src/lists.stet and src/items.stet).
 - Whatever the student's code does, each counter holds just how often its edge was taken (src/meter.stet).
 - A program has one counter for each function and each condition, and one edge without a counter for each statement (src/rewriter.stet).
-- Every fuel check and counter is on an edge that has a place in the source. The listing has the student's lines in order, and at each such place just that edge's check and counter (src/placement.stet and src/listing.stet).
+- The listing of the rewritten program has the student's lines in order, with every fuel check and counter that the run uses, and no others. Each is at the spot in the source that the graph gives for its edge (src/placement.stet and src/listing.stet).
 
-**Checked on every run.** The proofs rely on the graph's shape, which is checked once it's built (src/program.stet). For instance, every edge joins two nodes, only the way into a loop's body goes back, and each condition's block has a place for probes. A bug in the parser that broke the shape would make the command panic before it printed anything. Tests try every arrangement of statements in a function whose body has up to eight lines.
+**Checked on every run.** The proofs rely on the graph's shape, which is checked once it's built (src/program.stet). For instance, every edge joins two nodes, only the way into a loop's body goes back, and each condition's block has a spot for a fuel check and a counter. A bug in the parser that broke the shape would make the command panic before it printed anything. Tests try every arrangement of statements in a function whose body has up to eight lines.
 
 **Only tested,** mostly on generated programs that use the whole language, against a separate interpreter that counts every line directly:
-- The source is read into the right graph: its edges, which lines are loops, and where in the text each edge's place is. A `for` gets the same graph as a `while`, so the proofs about fuel and counts cover both.
+- The source is read into the right graph: its edges, which lines are loops, and which spot in the source each edge has. A `for` gets the same graph as a `while`, so the proofs about fuel and counts cover both.
 - A `write` is read as an ordinary statement, so the proofs about fuel and counts cover it. A line has the text of its `write`s in order, and is ended when the run ends.
 - If `write`s put more than 1,000,000 bytes on a line that's to be shown, the program is run a second time to write that line and the later ones. The output is the same as if it had been kept.
 - A line computes the right values, a `for` gives the right ones, and a call passes the right arguments and result. The plain program shares that code with the real run.
-- What the machine stores comes to just the places that the language describes, and a line's size is that of its text.
-- A list is stored just while a variable in scope, an unfinished `for` or an operand holds it. The interpreter finds those by searching, and the two are compared at every limit below 30.
+- A call holds just the places that [Memory](#memory) describes, and a line of output is measured as the bytes of its text.
+- A list keeps its places just while a variable in scope, an unfinished `for` or an operand holds it. This is compared with the interpreter at every limit below 30 places.
 - Longer lists don't make steps slower. test/lists.sh prints, writes, changes, passes and loops over a list of a million items, about a million times each, within a time limit.
 - The numbers of counters hold for each function by itself.
-- The listing's rows are written as the right text. Run as it's written, that text gives the model's output and counts, and its own fuel checks stop it at the same line. Its size is in proportion to the source's.
+- The listing's rows are written as the right text. Run as it's written, that text gives the interpreter's output and counts, and its own fuel checks stop it at the same line. Its size is in proportion to the source's.
 - The command uses the right program, budget and limits, prints each chosen line of output and the number left out, prints each count beside the right line, and exits with the right code.
-- The command doesn't panic. The claims about results say nothing of a run that does.
+- The command doesn't panic.
 
-**Only measured,** by hand: the bound of 1 GB. The worst programs that were tried fill the lists' places, and fill the calls' places with values and then with bare calls. They peak at about 560 MiB of resident memory, though they reserve about 1,000 MiB of address space.
+**Only measured,** by hand: memory. The limits are on places, and nothing is proved about bytes. Programs that simply fill the lists' and the calls' places peak at about 560 MiB of resident memory, though they reserve about 1,000 MiB of address space. One that keeps a few short lists from among many, for several lengths in turn, peaks at about 1,260 MiB, which breaks the bound of 1 GB ([REVIEWS.md](REVIEWS.md)).
