@@ -37,3 +37,18 @@ fn bare() {{;bare();}}""".replace(";", "\n"))
 - The ends of both options' ranges, a folder, a missing file, a link, and a report piped back in. Running out of memory exits with 102.
 - A 23 MB line built by `write`s, with later lines that fit and that don't, which needs the second run.
 - Programs of nearly 1 MB with one long line, only blank lines, 60,000 loops in a row, 30,000 nested ones or 120,000 parameters. Each took under a second.
+
+## 2027-01-07, at a8aa129 (second review)
+No new bug was found. The one above is still open: its program peaked at 1,264 MiB again.
+
+### For the owner to decide
+- **Should a run that's ended from outside still give a report?** README.md says to limit the command's time yourself, but that loses the counts, and can lose the whole report. Take a `main` that prints `hi` and then has an empty `while true`. `timeout 2 tmp/main loop.step --fuel 100000000000 > report` leaves an empty file, and so does Ctrl-C's signal. A terminal shows the listing and `hi`, but no counts. This bears on the question about time above, though the ticket in 509fd37 has already said that time gets no limit of its own.
+
+### Tried, with nothing wrong
+- 60,000 random programs, each with a token or a line or two changed, or cut short, against a new parser and interpreter in Python. About 46,000 were refused, at the expected line, and none panicked. The other 14,000 got the right output, counts and verdict, and their listings ran the same way as written. The one difference is harmless: `not` is accepted after a tighter operator, as in `true == not false`.
+- The real limits, through the built command. 2,000 random programs ran with the lists' 2,000,000 places nearly full, and 3,000 with the calls' 10,000,000. Most had just enough room, or one place too few. Each finished or stopped at the right line, with the right counts.
+- "A program that ran before gets the same report": 10,000 programs, many with a function or a variable called `write`, against a build from before the ticket. The reports were the same, byte for byte.
+- Every Unicode character in a printed text. Only those in NOTES.md are replaced, and 128 private-use ones from U+10FE80. Also a pasted no-break space, curly quotes, and `#` inside a text.
+- Input from a named pipe, a pipe that pauses for 12 seconds, `/dev/stdin`, a chain of links and oddly named files. Also closed input and output, a full disk, and a report that's added to its own source.
+- Hidden loops and memory: a long list that's changed and written during the second run, `push` and `pop` at the length where a list shrinks, and many lists that are grown, emptied and kept. Programs that simply fill both limits still get their reports with 1 GB of address space.
+- Programs of nearly 1 MB with 40,000 nested `for`s, 14,000 `break`s past 30,000 variables, 140,000 `return`s in a row, or one long run of brackets, signs or digits. Each took under a second.
