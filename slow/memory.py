@@ -4,9 +4,11 @@
 #
 #     slow/memory.py tmp/main
 import os
+import random
 import subprocess
 import sys
 import tempfile
+from concurrent.futures import ThreadPoolExecutor
 
 BOUND = 1_000_000_000
 NO_ROOM = "the unfinished calls need too much memory."
@@ -50,5 +52,54 @@ fn vals(n) {{;{vs}if n>0 {{;vals(n-1);}};}}
 fn bare() {{;bare();}}"""
 
 
+# Draws a program that fills the lists' places again and again, in a different way each time, and
+# keeps some of its lists from each turn. Then it fills the calls' places, and goes on making lists.
+def drawn(seed):
+    rng = random.Random(seed)
+    free, turns = 1_999_000, []
+    for length in rng.sample(range(2, 23), 14):
+        # Each list grows and shrinks to these lengths in turn. Most stop just short of a doubling
+        # or a halving, which leaves the most room unused.
+        lengths = [2 * length + rng.choice([2, 2, 3, 3, 9]), length, length + rng.randint(1, 2)]
+        lengths.append(lengths[-1] // 2 + rng.choice([-1, 0, 0, 0, 0, 0, 0, 1]))
+        each = 16000 * (lengths[-1] + 1)
+        turns.append(f"scatter({lengths},{free // each},{len(turns) + 1})")
+        free -= each
+        if rng.random() < 0.3:
+            lengths = [rng.randint(0, 9), rng.choice([0, 0, 1, 3])]
+            turns.append(f"crowd({lengths},{free // (lengths[-1] + 1)});turn({len(turns) + 1})")
+        if rng.random() < 0.3:
+            kept = rng.randint(0, 2000)
+            turns.append(f"weave({free},{rng.randint(1, 5)},{kept},{len(turns) + 1})")
+            free -= kept + 2
+    turns.append(f"weave({free},{rng.randint(1, 5)},{free * 4 // 5},{len(turns) + 1})")
+
+    # A few lists are kept from among as many as fit. The language has no list of lists, so they're
+    # passed as parameters, and each call shapes the next 80.
+    ps = [f"p{i}" for i in range(16000)]
+    kept, turned = ",".join(ps), ",".join(ps[80:] + ps[:80])
+    among = "".join(
+        "".join(f"let a{q}_{j}=some(ls,n,{j + 1});" for j in range(64)) + f"shape(p{q},ls);"
+        for q in range(80)
+    )
+    choices = "".join(f"if at=={at} {{;{turn};}};" for at, turn in enumerate(turns))
+    return f"""fn main() {{;crowd([0],{rng.choice([0, 1_999_000])});turn(0);}}
+fn turn(at) {{;{choices}values(94000);bare();}}
+fn shape(xs,ls) {{;for l in ls {{;while len(xs)<l {{;push(xs,0);}}
+while len(xs)>l {{;pop(xs);}};}};return xs;}}
+fn some(ls,n,j) {{;if j<n {{;return shape([],ls);}};}}
+fn among(d,ls,n,{kept}) {{;{among}if d>1 {{;among(d-1,ls,n,{turned});}};}}
+fn scatter(ls,n,next) {{;{"".join(f"let {p}=[];" for p in ps)}among(200,ls,n,{kept});turn(next);}}
+fn crowd(ls,n) {{;if n>0 {{;let xs=shape([],ls);crowd(ls,n-1);}};}}
+fn weave(places,every,kept,next) {{;let xs=[];let ys=[]
+for i in 0..places {{;if i%(every+1)==0 {{;push(xs,i);}} else {{;push(ys,i);}};}}
+shape(ys,[kept/2]);shape(xs,[kept/2]);turn(next);}}
+fn values(n) {{;{"".join(f"let v{i}=0;" for i in range(98))}if n>0 {{;values(n-1);}};}}
+fn bare() {{;len([1,2,3]);bare();}}"""
+
+
 ending = f"Error at line 21340, after 152,816,549 of 1,000,000,000 steps: {NO_ROOM}"
-sys.exit(0 if check("scattered lists", scattered(), ending) else 1)
+programs = [("scattered lists", scattered(), ending)]
+programs += [(f"seed {seed}", drawn(seed), NO_ROOM) for seed in range(7)]
+with ThreadPoolExecutor(4) as pool:
+    sys.exit(0 if all(list(pool.map(lambda program: check(*program), programs))) else 1)
