@@ -11,7 +11,7 @@ None.
 5. Apart from being stopped, the rewritten program does just what mine does, and it's the program that I'm shown.
 6. The spec's "branches" are the edges of a function's flow graph. A function has one counter, and one more for each condition (`if`, `else if`, `while` or `for`). It has an edge with no counter for each statement, conditions included. So at least half of its edges have none if it has a statement that isn't a condition, and most have none if it has two.
 7. The output that I'm shown is the start of what my program printed, within the limit, and I'm told exactly how many lines are missing. My counts, steps, ending and exit code don't depend on that limit.
-8. With the default `--output`, no program of up to 1 MB makes the command take more than 1 GB of memory, whatever its fuel and whatever it does with lists.
+8. With the default `--output`, no program of up to 1 MB makes the command take more than 1 GB (1,000,000,000 bytes) of resident memory, whatever its fuel and whatever it does with lists.
 9. No line hides a loop. Apart from output that's shown, longer lists don't make the average step slower.
 10. A list keeps its places just while a variable in scope, an unfinished `for` or an operand in use holds it, and it's only refused places that would go above the lists' limit.
 11. A `write` costs no fuel, and its line is counted exactly, like a `print`'s. A program with a function or a variable of its own called `write` gets the report that it would with any other name.

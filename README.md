@@ -46,7 +46,7 @@ A run that's stopped gets its counts too, with `>` at the line where it stopped.
 | 4 | The report couldn't be written |
 | 102 | Memory ran out, so there are no counts |
 
-With the default `--output`, a program of up to 1 MB takes less than 1 GB of memory, whatever its fuel and whatever it does with lists. That's the rule, but it isn't met yet: with high fuel, a program that's written for the purpose can take 1.3 GB ([REVIEWS.md](REVIEWS.md)). Apart from output that's shown, longer lists don't make the average step slower. A step costs the same however long it takes, and time has no limit of its own. So to run programs that you don't trust, limit the command's time and memory yourself.
+With the default `--output`, a program of up to 1 MB takes less than 1 GB (1,000,000,000 bytes) of resident memory, whatever its fuel and whatever it does with lists. Apart from output that's shown, longer lists don't make the average step slower. A step costs the same however long it takes, and time has no limit of its own. So to run programs that you don't trust, limit the command's time and memory yourself.
 
 ## The teaching language
 A program is a list of functions, and starts at `fn main()`. Each statement has a line to itself, and `#` starts a comment.
@@ -130,6 +130,7 @@ The proofs start from a program's flow graph, which has a node for each line tha
 - A `write`'s text is only saved if its line, so far, could still be shown and is within a fixed size. That the text is let go once the line is shown is only tested (src/output.stet).
 - A list takes one place, plus one for each item, and the lists never go above their limit. Making a list or a `push` is refused just when it would go above that, or would put a list in a list. That a list gives back its places at the right time is only tested (src/lists.stet).
 - Reading or replacing an item, `push` and `pop` give the right items and change no other list. A number is refused as a position just when it's outside the list, and a `pop` just when the list is empty. However a list has changed, `--output` measures it by the items that it has now (src/lists.stet and src/items.stet).
+- However lists are made, grown, shrunk and let go, the one block that has all of their items has room for at most 5,000,100, and at most 2,000,000 lists are on record. Moving lists in that block, or packing them into a new one, changes none of them (src/items.stet and src/lists.stet).
 - Whatever the student's code does, each counter holds just how often its edge was taken (src/meter.stet).
 - A program has one counter for each function and each condition, and one edge without a counter for each statement (src/rewriter.stet).
 - The listing of the rewritten program has the student's lines in order, with every fuel check and counter that the run uses, and no others. Each is at the spot in the source that the graph gives for its edge (src/placement.stet and src/listing.stet).
@@ -143,10 +144,10 @@ The proofs start from a program's flow graph, which has a node for each line tha
 - A line computes the right values, a `for` gives the right ones, and a call passes the right arguments and result. The plain program shares that code with the real run.
 - A call holds just the places that [Memory](#memory) describes, and a line of output is measured as the bytes of its text.
 - A list keeps its places just while a variable in scope, an unfinished `for` or an operand holds it. This is compared with the interpreter at every limit below 30 places.
-- Longer lists don't make steps slower. test/lists.sh prints, writes, changes, passes and loops over a list of a million items, about a million times each, within a time limit.
+- Longer lists don't make steps slower. test/lists.sh prints, writes, changes, passes and loops over a list of a million items, about a million times each, within a time limit. It also has long lists moved and packed.
 - The numbers of counters hold for each function by itself.
 - The listing's rows are written as the right text. Run as it's written, that text gives the interpreter's output and counts, and its own fuel checks stop it at the same line. Its size is in proportion to the source's.
 - The command uses the right program, budget and limits, prints each chosen line of output and the number left out, prints each count beside the right line, and exits with the right code.
 - The command doesn't panic.
 
-**Only measured,** by hand: memory. The limits are on places, and nothing is proved about bytes. Programs that simply fill the lists' and the calls' places peak at about 560 MiB of resident memory, though they reserve about 1,000 MiB of address space. One that keeps a few short lists from among many, for several lengths in turn, peaks at about 1,260 MiB, which breaks the bound of 1 GB ([REVIEWS.md](REVIEWS.md)).
+**Only measured,** by hand: memory. The limits are on places, and nothing is proved about bytes. `slow/memory.py tmp/main` runs programs that grow, shrink, keep and let go of lists in many orders, and then fill the calls' places. They peak at 530 to 620 MB of resident memory. The most that any program has been seen to take is 640 MB, with about 950 MB of address space reserved. That one makes two million lists and lets them go, fills two long ones, and goes on making short ones while it fills the calls' places.

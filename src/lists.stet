@@ -1,41 +1,41 @@
 // All of a run's lists, and the places that they take. A list can't hold a list, so counting its
 // holders is enough to tell when it's gone.
-import ./items { Items }
+import ./items { Items, spare_cells }
 import ./values { Fault, Item, Value }
 
-// The items are Frozen so that `print` can pass them on without a copy.
-type Entry { items: Frozen<Items>, holders: Int }
-
-// A list's id is its index in `entries`, and `free_ids` has those that can be used again.
+// A list's id is its index in `holder_counts`, and `free_ids` has those that can be used again. The
+// items are Frozen so that `print` can pass them on without a copy.
 pub type Lists {
   pub readonly max_places: Size,
   pub readonly places: Size = 0,
-  entries: List<Entry?> = [],
+  pub readonly items: Frozen<Items>,
+  holder_counts: List<Size> = [],
   free_ids: List<Size> = [],
 }
   // A list takes one place, and one for each item, however many holders it has.
-  claim @places == @entries.sum(entry => places_of(entry)) and @places <= @max_places
+  claim @places == @holder_counts.count(holders => holders > 0) + @items.count
+  claim @places <= @max_places
 
   // A list that has no holder takes none, and a new list never gets the id of one that has.
-  claim every entry in @entries {
-    if entry is some(list) { list.holders > 0 }
-  }
-  claim every id in @free_ids { id < @entries.size and @entries[id] is none }
+  claim @items.ids() == @holder_counts.size
+  claim every id, holders in @holder_counts { holders > 0 or @items.of(id).is_empty() }
+  claim every id in @free_ids { id < @holder_counts.size and @holder_counts[id] == 0 }
   claim every at, id in @free_ids {
     every earlier in 0..at { @free_ids[earlier] != id }
   }
 
-spec fn places_of(entry: Entry?) -> Int {
-  if entry is some(list) { 1 + list.items.values.size } else { 0 }
-}
+  // Whatever lists have come and gone, what's kept for them is in proportion to the limit.
+  claim @free_ids.size == @holder_counts.count(holders => holders == 0)
+  claim @holder_counts.size <= @max_places
+  claim @items.capacity <= 2 * @max_places + @max_places / 2 + spare_cells
 
 // The items of the list that has this id, if there is one.
 spec fn Lists.contents(self, id: Int) -> [Item]? {
-  if 0 <= id < @entries.size and @entries[id] is some(list) { list.items.values[..] } else { none }
+  if @holders(id) > 0 { @items.of(id) } else { none }
 }
 
 spec fn Lists.holders(self, id: Int) -> Int {
-  if 0 <= id < @entries.size and @entries[id] is some(list) { list.holders } else { 0 }
+  if 0 <= id < @holder_counts.size { @holder_counts[id] } else { 0 }
 }
 
 // Whether every list but this one has the items and the holders that it had.
@@ -46,7 +46,7 @@ spec fn Lists.differs_only_in(self, earlier: Lists, id: Int) -> Bool {
   }
 }
 
-pub fn Lists.new(max_places: Size) -> Lists { Lists { max_places } }
+pub fn Lists.new(max_places: Size) -> Lists { Lists { max_places, items: Frozen.of(Items.new()) } }
 
 // The value that this returns is the new list's one holder.
 pub fn Lists.make(edit self, values: [Value]) -> Value {
@@ -62,12 +62,17 @@ pub fn Lists.make(edit self, values: [Value]) -> Value {
       and @differs_only_in(old self, id)
   }
 
-  var items = Items.new()
-  for value in values { items.push(value.as_item()) }
+  for value in values { _ = value.as_item() }
   @places = places_after(@places, 1 + values.size, @max_places)
-  id = @free_ids.pop() else @entries.size
-  @entries.grow_to(id + 1, none)
-  @entries[id] = Entry { items: Frozen.of(items), holders: 1 }
+  is_new = @free_ids.is_empty()
+  id = @free_ids.pop() else @holder_counts.size
+  @holder_counts.grow_to(id + 1, 0)
+  @holder_counts[id] = 1
+  @items.edit_value((edit items) => {
+    if is_new { items.add_list() }
+    for value in values { items.push(id, value) }
+  })
+
   :list(id)
 }
 
@@ -79,7 +84,7 @@ pub inline fn Lists.hold(edit self, value: Value) {
       and @differs_only_in(old self, id)
   }
 
-  if value is :list(id) { @entry(id).holders += 1 }
+  if value is :list(id) { @holder_counts[@held(id)] += 1 }
 }
 
 pub inline fn Lists.release(edit self, value: Value) {
@@ -90,26 +95,24 @@ fn Lists.drop_holder(edit self, id: Size) {
   claim @holders(id) == (old self).holders(id) - 1 and @differs_only_in(old self, id)
   claim @holders(id) == 0 or @contents(id) == (old self).contents(id)
 
-  if @entry(id).holders > 1 {
-    @entry(id).holders -= 1
-    return
-  }
+  @holder_counts[@held(id)] -= 1
+  if @holder_counts[id] > 0 { return }
 
-  @places = @places - 1 - @items(id).values.size
-  @entries[id] = none
+  @places = @places - 1 - @items.of(id).size
+  @items.edit_value((edit items) => items.clear(id))
   @free_ids.push(id)
 }
 
-pub fn Lists.items(self, id: Size) -> read Frozen<Items> { @entry(id).items }
+pub fn Lists.items_of(self, id: Size) -> [Item] { @items.of(@held(id)) }
 
-pub fn Lists.length(self, list: Value) -> Size { @items(list.as_list()).values.size }
+pub fn Lists.length(self, list: Value) -> Size { @items_of(list.as_list()).size }
 
 pub fn Lists.item(self, list: Value, position: Value) -> Value {
   claim if list is :list(id) and position is :number(at) and @contents(id) is some(found) {
     if 0 <= at < found.size { succeeds and result == found[at] } else { fails }
   }
 
-  values = @items(list.as_list()).values
+  values = @items_of(list.as_list())
   values[checked_position(position, values.size)]
 }
 
@@ -127,7 +130,8 @@ pub fn Lists.replace(edit self, list: Value, position: Value, value: Value) {
 
   at = checked_position(position, @length(list))
   item = value.as_item()
-  @entry(list.as_list()).items.edit_value((edit items) => items.replace(at, item))
+  id = list.as_list()
+  @items.edit_value((edit items) => items.replace(id, at, item))
 }
 
 pub fn Lists.push(edit self, list: Value, value: Value) {
@@ -138,10 +142,10 @@ pub fn Lists.push(edit self, list: Value, value: Value) {
       and if succeeds { @contents(id) is some(after) and after == before + [value] }
   }
 
-  id = list.as_list()
+  id = @held(list.as_list())
   item = value.as_item()
   places = places_after(@places, 1, @max_places)
-  @entry(id).items.edit_value((edit items) => items.push(item))
+  @items.edit_value((edit items) => items.push(id, item))
   @places = places
 }
 
@@ -152,14 +156,16 @@ pub fn Lists.pop(edit self, list: Value) -> Value {
       and if succeeds { @contents(id) is some(after) and before == after + [result] }
   }
 
-  item = @entry(list.as_list()).items.edit_value((edit items) => items.pop())
+  id = @held(list.as_list())
+  item = @items.edit_value((edit items) => items.pop(id))
     else fail Fault { message: "can't pop from an empty list" }
   @places -= 1
   item
 }
 
-fn Lists.entry(self, id: Size) -> edit Entry {
-  @entries[id] else panic("a list lasts while it's held")
+fn Lists.held(self, id: Size) -> Size {
+  if @holder_counts[id] == 0 { panic("a list lasts while it's held") }
+  id
 }
 
 fn places_after(places: Size, added: Int, max_places: Size) -> Size {

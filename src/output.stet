@@ -4,9 +4,12 @@ import ./values { Item, print_to, printed_size }
 
 const piece_bytes = 4096
 
-// One argument of a `print` or a `write`. A list's items are shared with the workspace, which would
-// have to copy them if it changed that list while the part was still kept.
-pub type Printed = single(Item) | list(Frozen<Items>)
+// The lists' items are shared with the workspace, which would have to copy them all if it changed a
+// list while this was still kept.
+pub data SharedList { items: Frozen<Items>, id: Size } where id < items.ids()
+
+// One argument of a `print` or a `write`.
+pub type Printed = single(Item) | list(SharedList)
 
 // What one `print` or `write` adds to the output. Its text can be thousands of times the size of
 // the program.
@@ -20,16 +23,16 @@ pub fn Part.write<E>(self, add: fn(Str) fails E) {
     if at > 0 { piece.push(' ') }
     match printed {
       :single(value) => print_to(value, edit piece)
-      :list(items) => write_list(items, edit piece, add)
+      :list(list) => write_list(list.items.of(list.id), edit piece, add)
     }
   }
 
   add(piece)
 }
 
-fn write_list<E>(items: Items, edit piece: Text, add: fn(Str) fails E) {
+fn write_list<E>(items: [Item], edit piece: Text, add: fn(Str) fails E) {
   piece.push('[')
-  for at, item in items.values {
+  for at, item in items {
     pass_on_if_full(edit piece, add)
     if at > 0 { piece.add(", ") }
     if item is :text(text) { piece.add("\"{text}\"") } else { print_to(item, edit piece) }
@@ -48,7 +51,7 @@ fn pass_on_if_full<E>(edit piece: Text, add: fn(Str) fails E) {
 fn Printed.bytes(self) -> Int {
   match self {
     :single(value) => printed_size(value)
-    :list(items) => items.printed_size()
+    :list(list) => list.items.printed_size(list.id)
   }
 }
 

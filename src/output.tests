@@ -24,22 +24,25 @@ fn Drawn.shown(self) -> (Item, Text) {
   }
 }
 
+fn first_list(items: Items) -> Printed { :list(SharedList { items: Frozen.of(items), id: 0 }) }
+
 test "a list is measured by its text, however it has changed" (changes: List<Change>) {
   var list = Items.new(), words = List<Text>()
+  list.add_list()
   for change in changes {
     match change {
       :push(item) => {
-        list.push(item.shown().0)
+        list.push(0, item.shown().0)
         words.push(item.shown().1)
       }
       :replace(at, item) => if not words.is_empty() {
-        list.replace(at % words.size, item.shown().0)
+        list.replace(0, at % words.size, item.shown().0)
         words[at % words.size] = item.shown().1
       }
-      :pop => expect (list.pop() is none) == (words.pop() is none)
+      :pop => expect (list.pop(0) is none) == (words.pop() is none)
     }
 
-    part = Part { values: [:list(Frozen.of(list)), :single(:number(7))], ends_line: true }
+    part = Part { values: [first_list(list), :single(:number(7))], ends_line: true }
     expect text_of(part) == "[{words.join(", ")}] 7"
     expect part.bytes() == text_of(part).size
   }
@@ -47,8 +50,9 @@ test "a list is measured by its text, however it has changed" (changes: List<Cha
 
 test "a long list's text is never held whole" {
   var list = Items.new(), pieces = List<Size>()
-  for _ in 0..10_000 { list.push(:truth(true)) }
-  part = Part { values: [:list(Frozen.of(list))], ends_line: true }
+  list.add_list()
+  for _ in 0..10_000 { list.push(0, :truth(true)) }
+  part = Part { values: [first_list(list)], ends_line: true }
   part.write(piece => pieces.push(piece.size))
   expect pieces.sum() == 60_000 and pieces.all(size => 0 < size < piece_bytes + 9)
 }

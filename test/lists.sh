@@ -32,7 +32,8 @@ for statements in \
   'write(xs, xs);xs[0] = len(xs)' \
   'let ys = same(xs);ys[0] = xs[1]' \
   'for x in xs {;xs[0] = x;break;}' \
-  'push(xs, 1);pop(xs);pop(xs);push(xs, 1)'
+  'push(xs, 1);pop(xs);pop(xs);push(xs, 1)' \
+  'push(xs, 1);let ys = [1, 2];push(ys, pop(xs))'
 do
   echo "fn main() {;let xs = [];for i in 0..1048576 {;push(xs, i);};while true {;$statements;};}" \
     ';fn same(xs) {;return xs;}' | tr ';' '\n' > in
@@ -47,6 +48,14 @@ done
 # Lists that nothing holds take no places, however many are made.
 expect_verdict 'fn main() {;while true {;let xs = [1, 2, 3];};}' \
   'Out of fuel at line 2, after 3,000,000 of 3,000,000 steps.'
+
+# Nor does packing the lists hide a loop: over two that grow in turn, or over the ids of a million
+# that are gone.
+expect_verdict 'fn main() {;let xs = [];let ys = [];while true {;push(xs, 1);push(ys, 2);};}' \
+  'Error at line 5, after 1,000,001 of 3,000,000 steps: the lists need too much memory.'
+hold='fn hold(n) {;let xs = [];if n > 0 {;hold(n - 1);};}'
+expect_verdict "fn main() {;hold(1000000);while true {;len([1$(printf ', %s' $(seq 20))]);};};$hold" \
+  'Out of fuel at line 3, after 3,000,000 of 3,000,000 steps.'
 
 # Two million lists fit, and one more doesn't.
 expect_verdict 'fn main() {;let xs = [];main();}' \
