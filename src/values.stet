@@ -53,12 +53,28 @@ pub fn print_to(item: Item, edit line: Text) {
 
 pub fn printed_size(item: Item) -> Size {
   match item {
-    :number(number) => "{number}".size
+    :number(number) => number_size(number)
     :truth(truth) => "{truth}".size
     :text(text) => text.size
     :nothing => "nothing".size
     :list(_) | :cursor(_) => never
   }
+}
+
+// Each item that goes into a list is measured, so this doesn't build the number's text.
+fn number_size(number: Int) -> Size {
+  claim result == signed_decimal(number).size
+
+  var size = if number < 0 { 2 } else { 1 }, rest = number / 10
+  while rest != 0 {
+    invariant signed_decimal(number).size
+      == size + (if rest == 0 { 0 } else { decimal(rest.abs()).size })
+
+    size += 1
+    rest /= 10
+  }
+
+  size
 }
 
 fn Value.kind(self) -> Str {
