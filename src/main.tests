@@ -6,6 +6,7 @@ const collatz: [u8] = embed "../examples/collatz.step"
 const collatz_report: [u8] = embed "../examples/collatz.out"
 const runaway: [u8] = embed "../examples/runaway.step"
 const cases = embed "../cases/"
+const cut_notice = "The last line is cut short (see --output)"
 const no_room = "the unfinished calls need too much memory"
 
 fn with_tool(scene: fn()) {
@@ -28,8 +29,8 @@ fn case_file(name: Str) -> Text {
   bytes.utf8_lossy()
 }
 
-// Each NAME.step in cases/ has its whole report in NAME.out. test/lists.sh runs the two with long
-// lists, since a simulated machine copies a Frozen value each time that it's changed.
+// Each NAME.step in cases/ has its whole report in NAME.out. The scripts in test/ run the long
+// ones, since a simulated machine copies a Frozen value each time that it's changed.
 test "programs with lists and `for` loops get their reports" with scenarios {
   (name, exit_code) = each(("sort", 0), ("turns", 0), ("search", 1), ("own_len", 1), ("order", 1))
   with_tool(() => {
@@ -47,6 +48,11 @@ test "programs that use `write` get their reports" with scenarios {
     ("half_a_line", "", 1),
     ("empty_writes", "", 0),
     ("own_write", "", 0),
+    ("cut_by_error", "--output 10", 1),
+    ("cut_in_a_char", "--output 9", 0),
+    ("no_char_fits", "--output 6", 0),
+    ("already_left_out", "--fuel 50 --output 10", 3),
+    ("long_but_fits", "--fuel 11 --output 101", 3),
   )
   with_tool(() => {
     expect run_command(options, input: case_file("{name}.step"))
@@ -64,11 +70,13 @@ test "nothing runs if a `write` is used as a value" with scenarios {
   })
 }
 
-test "a line that the run leaves unfinished is left out if its end doesn't fit" with scenarios {
+test "a line that the run leaves unfinished is cut short if its end doesn't fit" with scenarios {
   source = "fn main() \{\nprint(1)\nwhile true \{\nwrite(\"é\")\n}\n}\n"
   (limit, section) = each(
     (9, "  1\n  ééé\n"),
-    (8, "  1\nLines left out: 1 (see --output)\n"),
+    (8, "  1\n  éé\n{cut_notice}\n"),
+    (5, "  1\n  é\n{cut_notice}\n"),
+    (4, "  1\nLines left out: 1 (see --output)\n"),
     (1, "Lines left out: 2 (see --output)\n"),
   )
   with_tool(() => {

@@ -14,20 +14,38 @@ run_main() {
   sed -n '/^Output:$/,/^Times that/p' out | sed '1d;$d' | sed '$d' > shown
 }
 
-expect_none_shown() { echo 'Lines left out: 1 (see --output)' | cmp - shown; }
+# Checks that the output is these lines, the last of them cut to 80 bytes.
+expect_cut() {
+  while [ $# -gt 1 ]; do printf '  %s\n' "$1"; shift; done > expected
+  printf '  %.80s\nThe last line is cut short (see --output)\n' "$1" >> expected
+  cmp expected shown
+}
+
+# Checks the whole report of one of cases/ that runs out of fuel. Any further arguments are options.
+expect_runaway() {
+  name=$(dirname "$0")/../cases/$1 code=0
+  shift
+  timeout 60 "$PROGRAM" "$name.step" "$@" > out || code=$?
+  [ "$code" = 3 ]
+  diff "$name.out" out
+}
+
+expect_runaway runaway_triangle
+expect_runaway runaway_list
+expect_runaway runaway_high_limit --output 5000000
 
 # The longest line that the default limit shows, and one more byte.
 run_main 3 'while true {;write("*");}' --fuel 100000
 [ "$(wc -c < shown)" = 100002 ]
 run_main 3 'while true {;write("*");}' --fuel 100001
-expect_none_shown
+expect_cut "$(echo "$text" | tr x '*')"
 
 # Lines of terabytes are measured without being built, even while they still fit in a high limit.
 for limit in 100000 1000000000000; do
   run_main 3 "let s = \"$text\";while true {;write(s);}" --fuel 20000000 --output $limit
-  expect_none_shown
+  expect_cut "$text"
   run_main 3 'let xs = [];while true {;push(xs, 1);write(xs);}' --output $limit
-  expect_none_shown
+  expect_cut '[1][1, 1][1, 1, 1][1, 1, 1, 1][1, 1, 1, 1, 1][1, 1, 1, 1, 1, 1][1, 1, 1, 1, 1, 1, 1]'
 done
 
 # Two lines of 3 MB are too long to hold. They're shown in their turn, with each list as it was.
@@ -36,3 +54,9 @@ run_main 1 "let s = \"$text\";let xs = [0];print(1);$long_line;print();print(2);
   --output 10000000
 line=$(i=0; while [ $i -lt 30 ]; do printf '%s [%s]' "$text" $i; i=$((i + 1)); done)
 printf '  %s\n' 1 "$line" 2 "$line" | cmp - shown
+
+# A line that's cut short comes after those, and only its start is built, though it's 200 GB long.
+huge='for i in 2..2000000 {;push(xs, s);};write(xs)'
+run_main 0 "let s = \"$text\";let xs = [0];$long_line;print();print(2);$huge" \
+  --fuel 3000000 --output 10000000
+expect_cut "$line" 2 "[29, \"$text"

@@ -1,0 +1,8 @@
+fn main() {
+  print("ok")
+  write("too long")
+  print(" to fit")
+  while true {
+    write("*")
+  }
+}

@@ -1,0 +1,6 @@
+fn main() {
+  print("abc")
+  write("de")
+  write("fgh", 12)
+  print(1 / 0)
+}
