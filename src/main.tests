@@ -135,17 +135,33 @@ test "the report has the model's output, counts and ending" (seed: u64, budget: 
   })
 }
 
-// The lines of the report's output section, for a program that printed these.
-fn cut_short(printed: [Text], limit: Int) -> List<Text> {
+// The report's output section, for a program that printed these lines.
+fn section_for(printed: [Text], ended_mid_line: Bool, limit: Int) -> Text {
   var shown = copy printed
   while shown.sum(line => line.size + 1) > limit { _ = shown.pop() }
   missing = printed.size - shown.size
-  var section = shown.map(line => if line.is_empty() { "" } else { "  {line}" })
-  if missing > 0 {
-    section.push("Lines left out: {missing.with_commas()} (see --output)")
+  var notice = if missing > 0 {
+    "Lines left out: {missing.with_commas()} (see --output)\n"
+  } else {
+    ""
   }
 
-  section
+  if missing == 1 and ended_mid_line {
+    room = limit - shown.sum(line => line.size + 1)
+    var start = ""
+    for char in printed[shown.size].chars {
+      size = start.size + char.utf8_size()
+      if size > 80 or size + 1 > room { break }
+      start.push_char(char)
+    }
+
+    if start != "" {
+      shown.push(start)
+      notice = "{cut_notice}\n"
+    }
+  }
+
+  shown.map(line => if line.is_empty() { "\n" } else { "  {line}\n" }).join("") + notice
 }
 
 test "a limit on output keeps the lines that fit, and changes nothing else" (
@@ -154,7 +170,8 @@ test "a limit on output keeps the lines that fit, and changes nothing else" (
   line_count: u8,
 ) with scenarios {
   sample = Sample.new(seed)
-  printed = sample.run(budget).output
+  expected = sample.run(budget)
+  printed = expected.output
 
   // The limits are all near the end of some line.
   edge = printed.first_items(line_count % (printed.size + 1)).sum(line => line.size + 1)
@@ -165,7 +182,7 @@ test "a limit on output keeps the lines that fit, and changes nothing else" (
       whole.stdout.cut_text("\nOutput:\n") else panic("there's no output section")
     (_, some(tail)) = rest.cut_text("\nTimes that") else panic("there are no counts")
     for limit in max(edge - 1, 0)..=edge + 1 {
-      section = cut_short(printed, limit).map(line => "{line}\n").join("")
+      section = section_for(printed, expected.ended_mid_line, limit)
       expect run_command("--fuel {budget} --output {limit}", input: source)
         == CommandResult { ..whole, stdout: "{head}\nOutput:\n{section}\nTimes that{tail}" }
     }
@@ -176,7 +193,8 @@ test "a limit on output keeps the lines that fit, and changes nothing else" (
 // line can be held. Returns whether any line was put off.
 fn compare_put_off_lines(seed: u64, budget: Size, max_held: Size) -> Bool {
   sample = Sample.new(seed)
-  printed = sample.run(budget).output
+  expected = sample.run(budget)
+  printed = expected.output
   lines = sample.lines.map(line => line[..])
   rewritten = rewriter.rewrite(parser.parse(lines))
   var was_put_off = false
@@ -185,7 +203,7 @@ fn compare_put_off_lines(seed: u64, budget: Size, max_held: Size) -> Bool {
     for limit in max(edge - 1, 0)..=edge + 1 {
       var shown = Output.new(limit, max_held), text = ""
       _ = run_and_report(rewritten, lines, budget, edit shown, piece => text.add(piece))
-      section = cut_short(printed, limit).map(line => "{line}\n").join("")
+      section = section_for(printed, expected.ended_mid_line, limit)
       expect text.contains("\nOutput:\n{section}\nTimes that")
       if shown.put_off > 0 { was_put_off = true }
     }
@@ -200,6 +218,52 @@ test "lines that are put off are shown just as held ones are" (seed: u64, budget
 
 test "many of the made-up programs have lines that are put off" {
   expect List.filled_by(500, seed => compare_put_off_lines(u64(seed), 50, 2)).count(was => was) > 50
+}
+
+type Piece = stars(u8) | wide(u8) | list(u8) | line_end
+type Finish = finished | error | no_fuel
+
+// A piece's statement, and the text that it adds.
+fn Piece.source_and_text(self) -> (Text, Text) {
+  text = match self {
+    :stars(count) => "*".repeat(count % 90)
+    :wide(count) =>
+      List.filled_by(count % 40, at => ["😀", "€", "a", "é"][(count + at) % 4]).join("")
+    :list(count) => {
+      list =
+        "[{List.filled_by(count % 20, at => if at % 2 == 0 { `"é"` } else { "-7" }).join(", ")}]"
+      return ("write({list}, 1)", "{list} 1")
+    }
+    :line_end => return ("print()", "\n")
+  }
+
+  ("write(\"{text}\")", text)
+}
+
+// The made-up programs seldom end in a long line, so these do nothing but write.
+test "at any limit, the output is the start of what was printed, and says what's missing" (
+  pieces: List<Piece>,
+  finish: Finish,
+) {
+  written = pieces.last_items(8).map(piece => piece.source_and_text())
+  ending = match finish {
+    :finished => ""
+    :error => "write(1, 1 / 0)"
+    :no_fuel => "main()"
+  }
+
+  source = "fn main() \{\n{written.map(piece => piece.0).join("\n")}\n{ending}\n}"
+  whole = written.map(piece => piece.1).join("")
+  lines = source.lines()
+  rewritten = rewriter.rewrite(parser.parse(lines))
+  printed = whole.lines().map(line => Text(line))
+  max_held = each(0, 85, 1_000_000)
+  for limit in 0..=whole.size + 1 {
+    var shown = Output.new(limit, max_held), text = ""
+    _ = run_and_report(rewritten, lines, 1, edit shown, piece => text.add(piece))
+    section = section_for(printed, whole != "" and not whole.ends_with("\n"), limit)
+    expect text.contains("\nOutput:\n{section}\nTimes that")
+  }
 }
 
 // The made-up programs have short texts and small budgets, so they never get this far.

@@ -380,6 +380,7 @@ pub data Tally {
   entries: List<Int>,
   output: List<Text> = [],
   unfinished_line: Text = "",
+  ended_mid_line: Bool = false,
   stop: Stop? = none,
 }
 
@@ -399,7 +400,8 @@ pub fn Sample.run(
     :nothing
   }
 
-  if tally.unfinished_line != "" { tally.end_line() }
+  tally.ended_mid_line = tally.unfinished_line != ""
+  if tally.ended_mid_line { tally.end_line() }
   tally
 }
 
