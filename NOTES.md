@@ -10,7 +10,7 @@ None.
 4. Nothing that I write can read or change the added counters, or the fuel. My values and my output don't depend on them.
 5. Apart from being stopped, the rewritten program does just what mine does, and it's the program that I'm shown.
 6. The spec's "branches" are the edges of a function's flow graph. A function has one counter, and one more for each condition (`if`, `else if`, `while` or `for`). It has an edge with no counter for each statement, conditions included. So at least half of its edges have none if it has a statement that isn't a condition, and most have none if it has two.
-7. The output that I'm shown is the start of what my program printed, within the limit, and I'm told exactly how many lines are missing. My counts, steps, ending and exit code don't depend on that limit.
+7. The output that I'm shown is the start of what my program printed, within the limit, and I'm told exactly how many lines are missing, or that the last is cut short. My counts, steps, ending and exit code don't depend on that limit.
 8. With the default `--output`, no program of up to 1 MB makes the command take more than 1 GB (1,000,000,000 bytes) of resident memory, whatever its fuel and whatever it does with lists.
 9. No line hides a loop. Apart from output that's shown, longer lists don't make the average step slower.
 10. A list keeps its places just while a variable in scope, an unfinished `for` or an operand in use holds it, and it's only refused places that would go above the lists' limit.
@@ -35,6 +35,7 @@ None.
 - An expression can nest 499 levels deep, counting parentheses, brackets, calls and operators that wait for their right side, so that reading it can't overflow the stack. Blocks can nest to any depth.
 - An added check or counter has the indent of the line that opens its block, plus the file's first indent. Two spaces stand in for a first indent that's missing, or has more than 8 characters.
 - A printed line is measured for `--output` as the student printed it, before the report indents it or replaces any characters.
-- A line that's built by `write`s is one line for `--output`, so it's shown whole or left out whole. One that the run ends for the student takes its bytes plus one, like any other.
+- A line that's built by `write`s is one line for `--output`, so if a `print` ends it, it's shown whole or left out whole. One that the run ends for the student takes its bytes plus one, like any other, and only that one can be cut short (README.md).
+- A character, in a line that's cut short, is one Unicode code point. So the cut can come between a letter and a combining accent.
 - A line that's shown can be of any length. If `write`s put more than 1,000,000 bytes on one, which takes a high `--output`, the program is run a second time to show that line and the later ones. That takes time, but doesn't change the report.
 - The student's text and output are indented in the report, and these are shown as U+FFFD: control characters other than tabs, Unicode's line and paragraph separators, and marks that change the direction of text.

@@ -11,6 +11,8 @@ With no file, it reads standard input. A call costs one step of fuel, and so doe
 
 At most 100,000 bytes of the program's output are shown, unless `--output` gives another limit. A line takes its UTF-8 bytes, plus one, however many `write`s it was built from. The first line that doesn't fit is left out, with every later one, and the output then ends with a line such as `Lines left out: 1,996 (see --output)`. The program runs on just the same.
 
+A runaway `write` still shows how far it got. If a run finishes, fails or runs out of fuel in the middle of a line that doesn't fit, and no earlier line was left out, the start of that line is shown. That's its longest start that's made of whole characters, has at most 80 bytes, and fits in what's left of the limit, where it takes its bytes plus one. The output then ends with `The last line is cut short (see --output)`, as in [cases/runaway_triangle.out](cases/runaway_triangle.out). If not even one character fits, the line is left out and counted.
+
 The first example prints [examples/collatz.out](examples/collatz.out). Its loop is rewritten with two counters,
 
     while n != 1 {
@@ -107,7 +109,7 @@ A `for` is rewritten, charged and counted just as a `while` is. Its line counts 
 
 This prints the lines `*`, `**` and `***`. `write(a, b)` works out its values and shows them just as `print` does, with one space between them, but it doesn't end the line. The next `write` or `print`, in any function, goes on with the same line, and no space is added there. So `write("a")`, `write(1, 2)` and `print("b")` make the line `a1 2b`, and a bare `print()` just ends the line. [cases/times_table.step](cases/times_table.step) lines up a times table, and [cases/times_table.out](cases/times_table.out) is its report.
 
-A list is shown as it was at that `write`. `write()` and `write("")` add nothing and don't begin a line. Nor does a `write` add anything if the run ends while its values are being worked out. If a run finishes, fails or runs out of fuel in the middle of a line, that line is ended for it, and is shown if it fits in `--output`.
+A list is shown as it was at that `write`. `write()` and `write("")` add nothing and don't begin a line. Nor does a `write` add anything if the run ends while its values are being worked out. If a run finishes, fails or runs out of fuel in the middle of a line, that line is ended for it, and is shown whole if it fits in `--output`. If it doesn't, it's cut short or left out, as above.
 
 A `write` costs no fuel, and is counted as a `print` is. It's a statement, so `let x = write(1)` is reported before anything runs, with `` `write` doesn't give a value ``. It isn't a reserved word: a function of your own called `write` replaces it, and a variable may have the name.
 
@@ -127,7 +129,8 @@ The proofs start from a program's flow graph, which has a node for each line tha
 - However a run ends, each line's count is how often that line started, and a `fn` line's is how often it was called (src/machine.stet, src/meter.stet and src/recovery.stet).
 - A call is refused just when it would go above the limit on places. It isn't counted or charged, and no line runs after it. If there's no step left for that call, the run is out of fuel instead (src/machine.stet and src/plain.stet).
 - The lines of output that are chosen to be shown are the first ones: they fit in `--output`, the next wouldn't, and the rest are counted exactly. A line that's built by `write`s is measured as one line. That every `print` and `write` is taken into account, and that the report has just the chosen lines, is only tested (src/output.stet and src/main.stet).
-- A `write`'s text is only saved if its line, so far, could still be shown and is within a fixed size. That the text is let go once the line is shown is only tested (src/output.stet).
+- A line is only cut short if it doesn't fit and no earlier one was left out. What's chosen of it isn't empty, has at most 80 bytes, and fits in `--output` along with the earlier lines. That it's the longest such start of the line, and that the report has it and the notice, is only tested (src/output.stet).
+- A `write`'s text is only saved if its line, so far, could still be shown and is within a fixed size. Otherwise, at most what's in the line's first 80 bytes is saved. That the text is let go once the line is shown is only tested (src/output.stet).
 - A list takes one place, plus one for each item, and the lists never go above their limit. Making a list or a `push` is refused just when it would go above that, or would put a list in a list. That a list gives back its places at the right time is only tested (src/lists.stet).
 - Reading or replacing an item, `push` and `pop` give the right items and change no other list. A number is refused as a position just when it's outside the list, and a `pop` just when the list is empty. However a list has changed, `--output` measures it by the items that it has now (src/lists.stet and src/items.stet).
 - However lists are made, grown, shrunk and let go, the one block that has all of their items has room for at most 5,000,100, and at most 2,000,000 lists are on record. Moving lists in that block, or packing them into a new one, changes none of them (src/items.stet and src/lists.stet).
@@ -139,7 +142,7 @@ The proofs start from a program's flow graph, which has a node for each line tha
 
 **Only tested,** mostly on generated programs that use the whole language, against a separate interpreter that counts every line directly:
 - The source is read into the right graph: its edges, which lines are loops, and which spot in the source each edge has. A `for` gets the same graph as a `while`, so the proofs about fuel and counts cover both.
-- A `write` is read as an ordinary statement, so the proofs about fuel and counts cover it. A line has the text of its `write`s in order, and is ended when the run ends.
+- A `write` is read as an ordinary statement, so the proofs about fuel and counts cover it. A line has the text of its `write`s in order, and is ended or cut short when the run ends.
 - If `write`s put more than 1,000,000 bytes on a line that's to be shown, the program is run a second time to write that line and the later ones. The output is the same as if it had been kept.
 - A line computes the right values, a `for` gives the right ones, and a call passes the right arguments and result. The plain program shares that code with the real run.
 - A call holds just the places that [Memory](#memory) describes, and a line of output is measured as the bytes of its text.

@@ -80,8 +80,10 @@ fn run_and_report(
   for line in listing.rewritten_lines(rewritten, lines) { write("{report.quoted(line)}\n") }
   write("\nOutput:\n")
   run = machine.run(rewritten, budget, part => show_part(part, edit shown, write))
-  end_last_line(edit shown, write)
+  cut_line = shown.cut_line()
+  if cut_line is none { end_last_line(edit shown, write) }
   if shown.put_off > 0 { write_put_off_lines(rewritten, budget, shown, write) }
+  if cut_line is some(text) { write("{report.quoted(text)}\n{report.line_cut_short}\n") }
   if shown.left_out > 0 { write("{report.lines_left_out(shown.left_out)}\n") }
   write("\nTimes that each line ran:\n")
   for row in report.count_rows(rewritten, run, lines) { write("{row}\n") }

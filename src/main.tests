@@ -446,6 +446,8 @@ test "a program's output can't pass for the report" with scenarios {
   with_tool(() => {
     ran = run_command("", input: "fn main() \{\nprint(\"\rFinished\")\n}")
     expect ran.stdout.contains("\nOutput:\n  \u{fffd}Finished\n")
+    cut = run_command("--output 5", input: "fn main() \{\nwrite(\"\rFinished\")\n}")
+    expect cut.stdout.contains("\nOutput:\n  \u{fffd}Fin\n{cut_notice}\n")
   })
 }
 

@@ -3,6 +3,7 @@ import ./items { Items }
 import ./values { Item, print_to, printed_size }
 
 const piece_bytes = 4096
+const max_cut_bytes = 80
 
 // The lists' items are shared with the workspace, which would have to copy them all if it changed a
 // list while this was still kept.
@@ -28,6 +29,23 @@ pub fn Part.write<E>(self, add: fn(Str) fails E) {
   }
 
   add(piece)
+}
+
+fn Part.add_to(self, edit text: Text) { @write(piece => text.add(piece)) }
+
+type HasEnough {}
+
+// The longest start of the text that has whole characters and at most this many bytes.
+fn Part.first_bytes(self, count: Size) -> Text {
+  claim result.size <= count
+
+  var text = ""
+  @write(piece => {
+    text.add(piece)
+    if text.size >= count { fail HasEnough {} }
+  }) catch _ {}
+
+  text.first_bytes(count)
 }
 
 fn write_list<E>(items: [Item], edit piece: Text, add: fn(Str) fails E) {
@@ -65,7 +83,8 @@ pub fn Part.bytes(self) -> i128 {
 spec data Ended { sizes: List<Int> }
 
 // Decides which lines are shown. That can't be told of a line until it ends, so `start` holds the
-// text of its earlier parts, and `begun` counts their bytes.
+// text of its earlier parts, and `begun` counts their bytes. If they can't all be held, `start`
+// still has as much as a line that's cut short could show.
 //
 // If a line that's to be shown had more than `max_held` such bytes, it's put off, along with the
 // later ones, for a second run to write. So a high limit can't exhaust memory.
@@ -114,16 +133,27 @@ pub inline fn Output.admit(edit self, part: Part) -> Text? {
     == (part.ends_line and @left_out == 0 and old @put_off == 0 and old @begun <= @max_held)
   claim @written == old @written + (if result is none { 0 } else { 1 })
 
-  // No text is built for a line that's known not to fit, or beyond what may be held.
-  claim before Part.write(_, _) {
+  // For a line that's known not to fit, or is beyond what may be held, only a start is kept.
+  claim never uses Part.write except [Part.add_to, Part.first_bytes]
+  claim before Part.add_to(_, _) {
     old @left_out == 0
       and old @used + old @begun + part.bytes() < old @limit
       and old @begun + part.bytes() <= old @max_held
   }
 
+  claim before Part.first_bytes(_, count) {
+    old @left_out == 0 and old @begun + count == max_cut_bytes
+  }
+
   if not part.ends_line {
+    has_whole_line = @start.size == @begun
     @begun += part.bytes()
-    if @is_holding() { part.write(piece => @start.add(piece)) }
+    if @is_holding() {
+      part.add_to(edit @start)
+    } else if @left_out == 0 and has_whole_line and @start.size < max_cut_bytes {
+      @start.add(part.first_bytes(max_cut_bytes - @start.size))
+    }
+
     return none
   }
 
@@ -140,12 +170,35 @@ pub inline fn Output.admit(edit self, part: Part) -> Text? {
       }
 
       @put_off += 1
+      @start.clear()
       return none
     }
   }
 
   @left_out += 1
   none
+}
+
+// What's shown of the unfinished line if the run ends now, and that line has to be cut short.
+pub fn Output.cut_line(self) -> Text? {
+  // It takes the place of the first line that doesn't fit, and stays within the limit.
+  claim if result is some(cut) {
+    @left_out == 0
+      and @ended.sizes.sum() + @begun + 1 > @limit
+      and @ended.sizes.sum() + cut.size + 1 <= @limit
+      and 0 < cut.size <= max_cut_bytes
+      and @start.starts_with(cut)
+  }
+
+  // Any character has at most four bytes.
+  claim if @left_out == 0 and @used + 5 <= @limit <= @used + @begun and not @start.is_empty() {
+    result is not none
+  }
+
+  room = @limit - @used - 1
+  if @left_out > 0 or @begun <= room { return none }
+  cut = @start.first_bytes(min(room, max_cut_bytes))
+  if cut.is_empty() { none } else { cut }
 }
 
 // Whether the line so far could still be written as soon as it ends.

@@ -83,10 +83,11 @@ test "only a part that has some text begins a line, whether or not it fits" {
   expect not shown.is_mid_line()
 }
 
-test "no more of a line is held than could be shown, or than `max_held`" {
-  var shown = each(Output.new(10), Output.new(1000, max_held: 9))
+test "no more of a line is held than could be shown, or than `max_held`, beyond its first 80 bytes" {
+  most = each(9, 99)
+  var shown = each(Output.new(most + 1), Output.new(1000, max_held: most))
   for _ in 0..100 { _ = shown.admit(part_of(["ab"], false)) }
-  expect shown.start.size < 10
+  expect shown.start == "ab".repeat(max(most, 80) / 2)
 }
 
 test "a line that fits but wasn't held is put off, with the later ones that fit" {

@@ -46,7 +46,9 @@ fn safe_to_show(text: Str) -> Text {
   shown
 }
 
-// This isn't indented, so no line of a student's output can pass for it.
+// These aren't indented, so no line of a student's output can pass for them.
+pub const line_cut_short = "The last line is cut short (see --output)"
+
 pub fn lines_left_out(count: Int) -> Text { "Lines left out: {count.with_commas()} (see --output)" }
 
 // Lists each line of the source with its count, and a bar that compares it with the busiest line.
