@@ -17,6 +17,7 @@ None.
 11. A `write` costs no fuel, and its line is counted exactly, like a `print`'s. A program with a function or a variable of its own called `write` gets the report that it would with any other name.
 
 ## Other rules
+- Time has no limit of its own. A command that's ended from outside gives no counts, and may give no report at all.
 - A line's count is how often it started. A `fn` line counts calls, and an `if`, `else if` or `while` line counts tests of its condition. A `for` line counts looks for a next value, and entering the loop is part of the first. `}` and `} else {` have no count.
 - Every call costs a step, even that of `main` or of a function that can't be recursive. A call that finds no fuel isn't counted, and the stop is reported at that function's `fn` line.
 - A call that would go above the limit on places (README.md) isn't made, isn't counted and costs no step. The run ends at that function's `fn` line with the error `the unfinished calls need too much memory`. If that call also finds no fuel, the run is out of fuel.
@@ -28,7 +29,7 @@ None.
 - A variable lasts until its block closes, and can't reuse the name of one that's in scope. That goes for a `for`'s variable too, which its own `a..b` or `xs` can't name. There are no global variables.
 - Names are ASCII letters, digits and `_`. A `$` outside a text or a comment is a mistake.
 - An unknown name or a wrong number of arguments is reported before anything runs, even for `len`, `push` and `pop`. So is a `write(…)` that's used as a value, ahead of any mistake in its arguments. Only one such mistake is reported, on standard error.
-- `/` rounds down and `%` has the divisor's sign, as in Python. `and` and `or` skip their right side if the left decides. Comparisons don't chain.
+- `/` rounds down and `%` has the divisor's sign, as in Python. `and` and `or` skip their right side if the left decides. Comparisons don't chain. `not` may follow a tighter operator, as in `true == not false`.
 - Overflow, division by zero, a condition that isn't true or false, and a comparison of different kinds of value each end the run with an error.
 - Text has no escapes, and can only be stored, printed and tested for equality. `print` puts spaces between its values.
 - A function that returns no value gives `nothing`, which can be stored and printed, but not computed with.
@@ -38,4 +39,4 @@ None.
 - A line that's built by `write`s is one line for `--output`, so if a `print` ends it, it's shown whole or left out whole. One that the run ends for the student takes its bytes plus one, like any other, and only that one can be cut short (README.md).
 - A character, in a line that's cut short, is one Unicode code point. So the cut can come between a letter and a combining accent.
 - A line that's shown can be of any length. If `write`s put more than 1,000,000 bytes on one, which takes a high `--output`, the program is run a second time to show that line and the later ones. That takes time, but doesn't change the report.
-- The student's text and output are indented in the report, and these are shown as U+FFFD: control characters other than tabs, Unicode's line and paragraph separators, and marks that change the direction of text.
+- The student's text and output are indented in the report, and these are shown as U+FFFD: control characters other than tabs, Unicode's line and paragraph separators, marks that change the direction of text, and the 128 private-use characters from U+10FE80.

@@ -48,7 +48,7 @@ A run that's stopped gets its counts too, with `>` at the line where it stopped.
 | 4 | The report couldn't be written |
 | 102 | Memory ran out, so there are no counts |
 
-With the default `--output`, a program of up to 1 MB takes less than 1 GB (1,000,000,000 bytes) of resident memory, whatever its fuel and whatever it does with lists. Apart from output that's shown, longer lists don't make the average step slower. A step costs the same however long it takes, and time has no limit of its own. So to run programs that you don't trust, limit the command's time and memory yourself.
+With the default `--output`, a program of up to 1 MB takes less than 1 GB (1,000,000,000 bytes) of resident memory, whatever its fuel and whatever it does with lists. Apart from output that's shown, longer lists don't make the average step slower. A step costs the same however long it takes, and time has no limit of its own. So to run programs that you don't trust, limit the command's time and memory yourself. A command that's ended from outside, as by `timeout` or Ctrl-C, gives no counts, and may give no report at all.
 
 ## The teaching language
 A program is a list of functions, and starts at `fn main()`. Each statement has a line to itself, and `#` starts a comment.
@@ -61,6 +61,8 @@ A program is a list of functions, and starts at `fn main()`. Each statement has 
 | Loops | `while x < 9 {` … `}`, `for i in 0..9 {` … `}`, `for x in xs {` … `}`, with `break` and `continue` |
 | Values | 64-bit whole numbers, `true`, `false`, `"text"` and lists such as `[3, 1, 2]` |
 | Operators, loosest first | `or`; `and`; `not`; `==` `!=` `<` `<=` `>` `>=`; `+` `-`; `*` `/` `%`; `-x`; `xs[i]` |
+
+`not` may follow a tighter operator, as in `true == not false`.
 
 ### Lists
     let xs = [3, 1, 2]

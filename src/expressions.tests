@@ -37,6 +37,7 @@ test "operators bind as they do in Python" {
   expect value_of("1 - -x") == "11"
   expect value_of("x + 1 <= 11") == "true"
   expect value_of("not x < 3 and x >= 11") == "false"
+  expect value_of("true == not false") == "true"
   expect value_of("true or true and false") == "true"
   expect value_of("1 < x and x < 3 or x != 10") == "false"
   expect value_of(`"a # b" == "a # b"`) == "true"

@@ -45,6 +45,11 @@ test "control characters are replaced, apart from tabs" {
   expect quoted("é\t\u{1b}[2J\r") == "  é\t\u{fffd}[2J\u{fffd}"
 }
 
+test "the 128 private-use characters from U+10FE80 are replaced, and their neighbors aren't" {
+  expect quoted("\u{10fe7f}\u{10fe80}\u{10feff}\u{10ff00}")
+    == "  \u{10fe7f}\u{fffd}\u{fffd}\u{10ff00}"
+}
+
 test "a line of output is quoted as its whole text would be" (drawn: List<Text>) {
   start = each("", "\u{1b}é")
   texts = drawn + each([], ["é\r".repeat(5000), ""]) + drawn
