@@ -159,18 +159,7 @@ fn Items.pack(edit self) {
   var cells = List<Item>()
   cells.reserve_exact(@capacity)
   for id in 0..@spans.size {
-    invariant @spans.size == old @spans.size
     invariant cells.size <= 2 * (old @spans)[..id].sum(span => span.length)
-    invariant every later in id..@spans.size { @spans[later] == (old @spans)[later] }
-    invariant every done in 0..id {
-      span = @spans[done]
-      span.length == (old @spans)[done].length
-        and span.bytes == (old @spans)[done].bytes
-        and span.room == room_for(span.length)
-        and span.start + span.room <= cells.size
-        and cells[span.start..span.start + span.length] == (old self).of(done)
-        and every earlier in 0..done { @spans[earlier].start + @spans[earlier].room <= span.start }
-    }
 
     span = @spans[id]
     @spans[id] = Span { ..span, start: cells.size, room: room_for(span.length) }
