@@ -135,7 +135,7 @@ The proofs start from a program's flow graph, which has a node for each line tha
 - A `write`'s text is only saved if its line, so far, could still be shown and is within a fixed size. Otherwise, at most what's in the line's first 80 bytes is saved. That the text is let go once the line is shown is only tested (src/output.stet).
 - A list takes one place, plus one for each item, and the lists never go above their limit. Making a list or a `push` is refused just when it would go above that, or would put a list in a list. That a list gives back its places at the right time is only tested (src/lists.stet).
 - Reading or replacing an item, `push` and `pop` give the right items and change no other list. A number is refused as a position just when it's outside the list, and a `pop` just when the list is empty. However a list has changed, `--output` measures it by the items that it has now (src/lists.stet and src/items.stet).
-- However lists are made, grown, shrunk and let go, the one block that has all of their items has room for at most 5,000,100, and at most 2,000,000 lists are on record. Moving lists in that block, or packing them into a new one, changes none of them (src/items.stet and src/lists.stet).
+- However lists are made, grown, shrunk and let go, all of their items are in one block of at most 5,000,100 cells, spare ones included, and at most 2,000,000 lists are on record. Moving lists in that block, or packing them into a new one, changes none of them (src/items.stet and src/lists.stet).
 - Whatever the student's code does, each counter holds just how often its edge was taken (src/meter.stet).
 - A program has one counter for each function and each condition, and one edge without a counter for each statement (src/rewriter.stet).
 - The listing of the rewritten program has the student's lines in order, with every fuel check and counter that the run uses, and no others. Each is at the spot in the source that the graph gives for its edge (src/placement.stet and src/listing.stet).

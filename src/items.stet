@@ -12,9 +12,10 @@ pub const spare_cells = 100
 data Span { start: Size = 0, length: Size = 0, room: Size = 0, bytes: Int = 0 }
 
 // A list's id is its index in `spans`. `count` is how many items there are in all, and `capacity`
-// is how many cells the block was made for.
+// is how many cells the block was made for. The cells are Frozen so that `print` can pass a list on
+// without a copy, and the spans aren't, so that it can then let that list go without one.
 pub type Items {
-  cells: List<Item> = [],
+  cells: Frozen<List<Item>>,
   spans: List<Span> = [],
   pub readonly count: Size = 0,
   pub readonly capacity: Size = 0,
@@ -38,17 +39,30 @@ spec fn are_apart(a: Span, b: Span) -> Bool {
   a.room == 0 or b.room == 0 or a.start + a.room <= b.start or b.start + b.room <= a.start
 }
 
-pub fn Items.new() -> Items { Items {} }
+pub fn Items.new() -> Items { Items { cells: Frozen.of([]) } }
 
-pub fn Items.ids(self) -> Size { @spans.size }
+pub spec fn Items.ids(self) -> Int { @spans.size }
 
 pub fn Items.of(self, id: Size) -> [Item] {
   span = @spans[id]
   @cells[span.start..span.start + span.length]
 }
 
+// One list as it is now. While this is kept, a change to any list's cells copies them all.
+pub type SharedList { cells: Frozen<List<Item>>, span: Span }
+  claim @span.start + @span.length <= @cells.size
+  claim @span.bytes == @cells[@span.start..@span.start + @span.length].sum(item => bytes_of(item))
+
+pub fn Items.share(self, id: Size) -> SharedList {
+  claim result.items() == @of(id)
+
+  SharedList { cells: @cells, span: @spans[id] }
+}
+
+pub fn SharedList.items(self) -> [Item] { @cells[@span.start..@span.start + @span.length] }
+
 // The size of a text such as `[1, true, "a b"]`. The brackets stand in for the last item's `, `.
-pub fn Items.printed_size(self, id: Size) -> Int { max(@spans[id].bytes, "[]".size) }
+pub fn SharedList.printed_size(self) -> Int { max(@span.bytes, "[]".size) }
 
 // Whether every list but this one has the items that it had.
 pub spec fn Items.differs_only_in(self, earlier: Items, id: Int) -> Bool {
@@ -85,7 +99,8 @@ pub fn Items.push(edit self, id: Size, take item: Item) {
   if @spans[id].length == @spans[id].room { @make_room(id) }
   edit span = @spans[id]
   span.bytes += bytes_of(item)
-  @cells[span.start + span.length] = item
+  end = span.start + span.length
+  @cells.edit_value((edit cells) => { cells[end] = item })
   span.length += 1
   @count += 1
 }
@@ -96,8 +111,9 @@ pub fn Items.replace(edit self, id: Size, at: Size, take item: Item) {
   claim @count == old @count and @capacity == old @capacity
 
   edit span = @spans[id]
-  span.bytes += bytes_of(item) - bytes_of(@cells[span.start + at])
-  @cells[span.start + at] = item
+  cell = span.start + at
+  span.bytes += bytes_of(item) - bytes_of(@cells[cell])
+  @cells.edit_value((edit cells) => { cells[cell] = item })
 }
 
 pub fn Items.pop(edit self, id: Size) -> Item? {
@@ -122,7 +138,7 @@ fn Items.make_room(edit self, id: Size) {
   claim @grew_in_proportion(old self)
 
   if @spans[id].start + @spans[id].room == @cells.size and @cells.size < @capacity {
-    @cells.push(:nothing)
+    @cells.edit_value((edit cells) => cells.push(:nothing))
     @spans[id].room += 1
     return
   }
@@ -139,13 +155,10 @@ fn Items.move_to_end(edit self, id: Size, room: Size) {
 
   span = @spans[id]
   @spans[id] = Span { ..span, start: @cells.size, room }
-  for at in span.start..span.start + span.length {
-    invariant @cells == old @cells + (old @cells)[span.start..at]
-
-    @cells.push(@cells[at])
-  }
-
-  @cells.grow_by(room - span.length, :nothing)
+  @cells.edit_value((edit cells) => {
+    for at in span.start..span.start + span.length { cells.push(cells[at]) }
+    cells.grow_by(room - span.length, :nothing)
+  })
 }
 
 // Moves the lists to a new block, with no gaps. The cells that are left over are in proportion to
@@ -167,7 +180,7 @@ fn Items.pack(edit self) {
     cells.grow_by(room_for(span.length) - span.length, :nothing)
   }
 
-  @cells = cells
+  @cells = Frozen.of(cells)
 }
 
 spec fn Items.has_lists_of(self, earlier: Items) -> Bool {

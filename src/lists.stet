@@ -1,14 +1,13 @@
 // All of a run's lists, and the places that they take. A list can't hold a list, so counting its
 // holders is enough to tell when it's gone.
-import ./items { Items, spare_cells }
+import ./items { Items, SharedList, spare_cells }
 import ./values { Fault, Item, Value }
 
-// A list's id is its index in `holder_counts`, and `free_ids` has those that can be used again. The
-// items are Frozen so that `print` can pass them on without a copy.
+// A list's id is its index in `holder_counts`, and `free_ids` has those that can be used again.
 pub type Lists {
   pub readonly max_places: Size,
   pub readonly places: Size = 0,
-  pub readonly items: Frozen<Items>,
+  items: Items,
   holder_counts: List<Size> = [],
   free_ids: List<Size> = [],
 }
@@ -46,7 +45,7 @@ spec fn Lists.differs_only_in(self, earlier: Lists, id: Int) -> Bool {
   }
 }
 
-pub fn Lists.new(max_places: Size) -> Lists { Lists { max_places, items: Frozen.of(Items.new()) } }
+pub fn Lists.new(max_places: Size) -> Lists { Lists { max_places, items: Items.new() } }
 
 // The value that this returns is the new list's one holder.
 pub fn Lists.make(edit self, values: [Value]) -> Value {
@@ -64,15 +63,14 @@ pub fn Lists.make(edit self, values: [Value]) -> Value {
 
   for value in values { _ = value.as_item() }
   @places = places_after(@places, 1 + values.size, @max_places)
-  is_new = @free_ids.is_empty()
   id = @free_ids.pop() else @holder_counts.size
-  @holder_counts.grow_to(id + 1, 0)
-  @holder_counts[id] = 1
-  @items.edit_value((edit items) => {
-    if is_new { items.add_list() }
-    for value in values { items.push(id, value) }
-  })
+  if id == @holder_counts.size {
+    @holder_counts.push(0)
+    @items.add_list()
+  }
 
+  @holder_counts[id] = 1
+  for value in values { @items.push(id, value) }
   :list(id)
 }
 
@@ -99,11 +97,13 @@ fn Lists.drop_holder(edit self, id: Size) {
   if @holder_counts[id] > 0 { return }
 
   @places = @places - 1 - @items.of(id).size
-  @items.edit_value((edit items) => items.clear(id))
+  @items.clear(id)
   @free_ids.push(id)
 }
 
 pub fn Lists.items_of(self, id: Size) -> [Item] { @items.of(@held(id)) }
+
+pub fn Lists.share(self, id: Size) -> SharedList { @items.share(@held(id)) }
 
 pub fn Lists.length(self, list: Value) -> Size { @items_of(list.as_list()).size }
 
@@ -130,8 +130,7 @@ pub fn Lists.replace(edit self, list: Value, position: Value, value: Value) {
 
   at = checked_position(position, @length(list))
   item = value.as_item()
-  id = list.as_list()
-  @items.edit_value((edit items) => items.replace(id, at, item))
+  @items.replace(list.as_list(), at, item)
 }
 
 pub fn Lists.push(edit self, list: Value, value: Value) {
@@ -145,7 +144,7 @@ pub fn Lists.push(edit self, list: Value, value: Value) {
   id = @held(list.as_list())
   item = value.as_item()
   places = places_after(@places, 1, @max_places)
-  @items.edit_value((edit items) => items.push(id, item))
+  @items.push(id, item)
   @places = places
 }
 
@@ -156,8 +155,7 @@ pub fn Lists.pop(edit self, list: Value) -> Value {
       and if succeeds { @contents(id) is some(after) and before == after + [result] }
   }
 
-  id = @held(list.as_list())
-  item = @items.edit_value((edit items) => items.pop(id))
+  item = @items.pop(@held(list.as_list()))
     else fail Fault { message: "can't pop from an empty list" }
   @places -= 1
   item

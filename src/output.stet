@@ -1,15 +1,12 @@
 // What a program prints, and how much of that is shown.
-import ./items { Items }
+import ./items { SharedList }
 import ./values { Item, print_to, printed_size }
 
 const piece_bytes = 4096
 const max_cut_bytes = 80
 
-// The lists' items are shared with the workspace, which would have to copy them all if it changed a
-// list while this was still kept.
-pub data SharedList { items: Frozen<Items>, id: Size } where id < items.ids()
-
-// One argument of a `print` or a `write`.
+// One argument of a `print` or a `write`. A list's items are shared with the workspace, which would
+// have to copy every list's if it changed one while the part was still kept.
 pub type Printed = single(Item) | list(SharedList)
 
 // What one `print` or `write` adds to the output. Its text can be thousands of times the size of
@@ -24,7 +21,7 @@ pub fn Part.write<E>(self, add: fn(Str) fails E) {
     if at > 0 { piece.push(' ') }
     match printed {
       :single(value) => print_to(value, edit piece)
-      :list(list) => write_list(list.items.of(list.id), edit piece, add)
+      :list(list) => write_list(list.items(), edit piece, add)
     }
   }
 
@@ -69,7 +66,7 @@ fn pass_on_if_full<E>(edit piece: Text, add: fn(Str) fails E) {
 fn Printed.bytes(self) -> Int {
   match self {
     :single(value) => printed_size(value)
-    :list(list) => list.items.printed_size(list.id)
+    :list(list) => list.printed_size()
   }
 }
 

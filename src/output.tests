@@ -1,3 +1,4 @@
+import ./items { Items }
 import ./printing { text_of }
 import ./values { Value }
 
@@ -24,8 +25,6 @@ fn Drawn.shown(self) -> (Item, Text) {
   }
 }
 
-fn first_list(items: Items) -> Printed { :list(SharedList { items: Frozen.of(items), id: 0 }) }
-
 test "a list is measured by its text, however it has changed" (changes: List<Change>) {
   var list = Items.new(), words = List<Text>()
   list.add_list()
@@ -42,7 +41,7 @@ test "a list is measured by its text, however it has changed" (changes: List<Cha
       :pop => expect (list.pop(0) is none) == (words.pop() is none)
     }
 
-    part = Part { values: [first_list(list), :single(:number(7))], ends_line: true }
+    part = Part { values: [:list(list.share(0)), :single(:number(7))], ends_line: true }
     expect text_of(part) == "[{words.join(", ")}] 7"
     expect part.bytes() == text_of(part).size
   }
@@ -52,7 +51,7 @@ test "a long list's text is never held whole" {
   var list = Items.new(), pieces = List<Size>()
   list.add_list()
   for _ in 0..10_000 { list.push(0, :truth(true)) }
-  part = Part { values: [first_list(list)], ends_line: true }
+  part = Part { values: [:list(list.share(0))], ends_line: true }
   part.write(piece => pieces.push(piece.size))
   expect pieces.sum() == 60_000 and pieces.all(size => 0 < size < piece_bytes + 9)
 }

@@ -1,7 +1,7 @@
 // Runs the student's own computations, a line at a time. A Workspace holds all that student code
 // can read or change. The fuel and the counters aren't in it, and no operation can name them.
 import ./lists { Lists }
-import ./output { Part, Printed, SharedList }
+import ./output { Part, Printed }
 import ./values { Operator, Value }
 
 // These are written like calls, but they're part of their line, and cost no fuel.
@@ -233,7 +233,7 @@ fn Workspace.next_turn(edit self, slots: ForSlots) -> Outcome {
 fn Workspace.pop_part(edit self, count: Size, ends_line: Bool) -> Part {
   first = @stack.size - count
   values: List<Printed> = @stack[first..].map(value => {
-    if value is :list(id) { :list(SharedList { items: @lists.items, id }) } else { :single(value) }
+    if value is :list(id) { :list(@lists.share(id)) } else { :single(value) }
   })
 
   @drop_from(first)

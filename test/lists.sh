@@ -30,6 +30,7 @@ expect_case crowded 1 --fuel 3000000
 for statements in \
   'print(xs, xs);xs[0] = len(xs)' \
   'write(xs, xs);xs[0] = len(xs)' \
+  'print([1], xs);write([2]);xs[0] = 3' \
   'let ys = same(xs);ys[0] = xs[1]' \
   'for x in xs {;xs[0] = x;break;}' \
   'push(xs, 1);pop(xs);pop(xs);push(xs, 1)' \
