@@ -155,4 +155,4 @@ The proofs start from a program's flow graph, which has a node for each line tha
 - The command uses the right program, budget and limits, prints each chosen line of output and the number left out, prints each count beside the right line, and exits with the right code.
 - The command doesn't panic.
 
-**Only measured,** by hand: memory. The limits are on places, and nothing is proved about bytes. `slow/memory.py tmp/main` runs programs that grow, shrink, keep and let go of lists in many orders, and then fill the calls' places. They peak at 530 to 620 MB of resident memory. The most that any program has been seen to take is 640 MB, with about 950 MB of address space reserved. That one makes two million lists and lets them go, fills two long ones, and goes on making short ones while it fills the calls' places.
+**Only measured,** by hand: memory. The limits are on places, and nothing is proved about bytes. `slow/memory.py tmp/main` runs programs that grow, shrink, keep and let go of lists in many orders, and then fill the calls' places. They peak at 530 to 690 MB of resident memory. The highest is 1 MB long, makes two million lists and lets them go, fills two long ones, and goes on making short ones while it fills the calls' places. More address space is reserved than is used, about 1 GB in all, so a limit on that needs room to spare.

@@ -52,3 +52,6 @@ No new bug was found. The one above is still open: its program peaked at 1,264 M
 - Input from a named pipe, a pipe that pauses for 12 seconds, `/dev/stdin`, a chain of links and oddly named files. Also closed input and output, a full disk, and a report that's added to its own source.
 - Hidden loops and memory: a long list that's changed and written during the second run, `push` and `pop` at the length where a list shrinks, and many lists that are grown, emptied and kept. Programs that simply fill both limits still get their reports with 1 GB of address space.
 - Programs of nearly 1 MB with 40,000 nested `for`s, 14,000 `break`s past 30,000 variables, 140,000 `return`s in a row, or one long run of brackets, signs or digits. Each took under a second.
+
+## Since then
+The bug is fixed, and its program is in slow/memory.py. The owner has decided the other points, and README.md and NOTES.md have those rules.

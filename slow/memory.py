@@ -98,8 +98,21 @@ fn values(n) {{;{"".join(f"let v{i}=0;" for i in range(98))}if n>0 {{;values(n-1
 fn bare() {{;len([1,2,3]);bare();}}"""
 
 
+# Has as many lists on record and as large a block as can be, and packs them while the calls fill
+# their places. The rest of its 1 MB is lines that never run.
+def largest(filler):
+    source = f"""fn main() {{;crowd(1999000);let xs=[];let ys=[]
+for i in 0..999000 {{;push(xs,i);push(ys,i);}};values(94000);bare();}}
+fn crowd(n) {{;let xs=[];if n>0 {{;crowd(n-1);}};}}
+fn values(n) {{;{"".join(f"let v{i}=0;" for i in range(98))}if n>0 {{;values(n-1);}};}}
+fn bare() {{;len([1,2,3,4,5]);bare();}}
+fn f() {{;let x=0;"""
+    return source + filler * ((999_990 - len(source)) // len(filler)) + "}"
+
+
 ending = f"Error at line 21340, after 152,816,549 of 1,000,000,000 steps: {NO_ROOM}"
 programs = [("scattered lists", scattered(), ending)]
+programs += [(f"lines of `{line}`", largest(line), NO_ROOM) for line in ["x=1;", "if x{;};"]]
 programs += [(f"seed {seed}", drawn(seed), NO_ROOM) for seed in range(7)]
 with ThreadPoolExecutor(4) as pool:
     sys.exit(0 if all(list(pool.map(lambda program: check(*program), programs))) else 1)

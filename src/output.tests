@@ -82,7 +82,7 @@ test "only a part that has some text begins a line, whether or not it fits" {
   expect not shown.is_mid_line()
 }
 
-test "no more of a line is held than could be shown, or than `max_held`, beyond its first 80 bytes" {
+test "past 80 bytes, no more of a line is held than could be shown, or than `max_held`" {
   most = each(9, 99)
   var shown = each(Output.new(most + 1), Output.new(1000, max_held: most))
   for _ in 0..100 { _ = shown.admit(part_of(["ab"], false)) }
