@@ -31,16 +31,21 @@ fn case_file(name: Str) -> Text {
 
 // Each NAME.step in cases/ has its whole report in NAME.out. The scripts in test/ run the long
 // ones, since a simulated machine copies a Frozen value each time that it's changed.
-test "programs with lists and `for` loops get their reports" with scenarios {
-  (name, exit_code) = each(("sort", 0), ("turns", 0), ("search", 1), ("own_len", 1), ("order", 1))
-  with_tool(() => {
-    expect run_command("", input: case_file("{name}.step"))
-      == CommandResult { exit_code, stdout: case_file("{name}.out") }
-  })
-}
-
-test "programs that use `write` get their reports" with scenarios {
+test "the programs in cases/ get their reports" with scenarios {
   (name, options, exit_code) = each(
+    ("parity", "--fuel 7", 0),
+    ("no_fuel", "--fuel 0", 3),
+    ("arithmetic", "", 1),
+
+    // Lists and `for`
+    ("sort", "", 0),
+    ("turns", "", 0),
+    ("search", "", 1),
+    ("own_len", "", 1),
+    ("order", "", 1),
+    ("leaving_loops", "", 0),
+
+    // `write`
     ("triangle", "", 0),
     ("times_table", "", 0),
     ("parts", "", 0),
@@ -53,10 +58,15 @@ test "programs that use `write` get their reports" with scenarios {
     ("no_char_fits", "--output 6", 0),
     ("already_left_out", "--fuel 50 --output 10", 3),
     ("long_but_fits", "--fuel 11 --output 101", 3),
+    ("cut_in_recursion", "--output 8", 1),
+    ("unsafe_text", "--output 12", 0),
   )
+  source = case_file("{name}.step")
+  expected = CommandResult { exit_code, stdout: case_file("{name}.out") }
   with_tool(() => {
-    expect run_command(options, input: case_file("{name}.step"))
-      == CommandResult { exit_code, stdout: case_file("{name}.out") }
+    expect run_command(options, input: source) == expected
+    scenarios.write_file("{name}.step", source)
+    expect run_command("{name}.step {options}") == expected
   })
 }
 
@@ -82,6 +92,16 @@ test "a line that the run leaves unfinished is cut short if its end doesn't fit"
   with_tool(() => {
     ran = run_command("--fuel 4 --output {limit}", input: source)
     expect ran.exit_code == 3 and ran.stdout.contains("\nOutput:\n{section}\nTimes ")
+  })
+}
+
+test "nothing runs if the program names a counter" with scenarios {
+  source = "fn main() \{\n  print(\"start\")\n  $count[0] = 0\n}\n"
+  with_tool(() => {
+    expect run_command("", input: source) == CommandResult {
+      exit_code: 1,
+      stderr: "stepbudget: line 3: `$` is only for what the rewriter adds\n    $count[0] = 0\n    ^\n",
+    }
   })
 }
 
@@ -455,6 +475,11 @@ test "a wrong option or an unreadable program exits with 2" with scenarios {
   with_tool(() => {
     expect run_command("x")
       == CommandResult { exit_code: 2, stderr: "stepbudget: \"x\": no such file or folder\n" }
+    expect run_command("missing.step") == CommandResult {
+      exit_code: 2,
+      stderr: "stepbudget: \"missing.step\": no such file or folder\n",
+    }
+
     expect run_command("collatz --fuel -1").exit_code == 2
     refused = run_command("--output -1", input: "fn main() \{\n}\n")
     expect refused.exit_code == 2 and refused.stdout == "" and refused.stderr.contains("--output")

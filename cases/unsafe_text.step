@@ -1,0 +1,5 @@
+fn main() {
+	# It rings.
+	write("ab	c‮")
+	write("􏺀z")
+}
