@@ -1,7 +1,7 @@
 // Runs a rewritten program. The meter says which line is next, and the workspace runs that line.
 // All that passes between them is which function is called and whether a condition held.
 import ./meter { Meter }
-import ./output { Part }
+import ./parts { Part }
 import ./plain { State }
 import ./program { Program }
 import ./rewriter { Rewritten }

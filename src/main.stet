@@ -7,8 +7,9 @@ import cli
 import io
 import ./listing
 import ./machine { Ending }
-import ./output { Output, Part }
+import ./output { Output }
 import ./parser
+import ./parts { Part }
 import ./report
 import ./rewriter { Rewritten }
 

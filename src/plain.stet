@@ -1,6 +1,6 @@
 // What a student's program does if it isn't rewritten. Only proofs run this. It has no budget, no
 // probes and no counters, so a run that matches it can't depend on any of them.
-import ./output { Part }
+import ./parts { Part }
 import ./program { Node, Program }
 import ./workspace { Op, Outcome, Workspace }
 

@@ -1,4 +1,4 @@
-import ./output { Part }
+import ./parts { Part }
 
 // The whole text of a part, for tests to compare.
 pub fn text_of(part: Part) -> Text {

@@ -1,7 +1,7 @@
 // The text that a student reads.
 import ./machine { Ending, Run }
-import ./output { Part }
 import ./parser { Mistake }
+import ./parts { Part }
 import ./rewriter { Rewritten }
 
 const bar_width = 10

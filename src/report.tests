@@ -53,7 +53,7 @@ test "the 128 private-use characters from U+10FE80 are replaced, and their neigh
 test "a line of output is quoted as its whole text would be" (drawn: List<Text>) {
   start = each("", "\u{1b}é")
   texts = drawn + each([], ["é\r".repeat(5000), ""]) + drawn
-  values = texts.map(text => output.Printed.single(:text(Frozen.of(text))))
+  values = texts.map(text => parts.Printed.single(:text(Frozen.of(text))))
   var written = ""
   write_output_line(start, Part { values, ends_line: true }, piece => written.add(piece))
   expect written == "{quoted(start + texts.join(" "))}\n"

@@ -1,7 +1,7 @@
 // Runs the student's own computations, a line at a time. A Workspace holds all that student code
 // can read or change. The fuel and the counters aren't in it, and no operation can name them.
 import ./lists { Lists }
-import ./output { Part, Printed }
+import ./parts { Part, Printed }
 import ./values { Operator, Value }
 
 // These are written like calls, but they're part of their line, and cost no fuel.
