@@ -1,4 +1,13 @@
 // Decides how much of what a program prints is shown.
+//
+// Whether a line fits can't be told until it ends. So each `write` goes to `extend_line`, which
+// keeps its text back, and a `print` goes to `end_line`, where the line is:
+// - left out, if it doesn't fit or an earlier line didn't;
+// - written at once, if all of its text was held;
+// - or else put off, along with the later lines, for a second run to write. That way, a high limit
+//   can't exhaust memory.
+//
+// If the run ends in the middle of a line that doesn't fit, `cut_line` gives the start of it.
 import ./parts { Part }
 
 const max_cut_bytes = 80
@@ -6,12 +15,28 @@ const max_cut_bytes = 80
 // The bytes of every line that has ended.
 spec data Ended { sizes: List<Int> }
 
-// Decides which lines are shown. That can't be told of a line until it ends, so `start` holds the
-// text of its earlier parts, and `begun` counts their bytes. If they can't all be held, `start`
-// still has as much as a line that's cut short could show.
-//
-// If a line that's to be shown had more than `max_held` such bytes, it's put off, along with the
-// later ones, for a second run to write. So a high limit can't exhaust memory.
+// What's kept of a line that hasn't ended. Once any of its text has been dropped, no more can be
+// added, since that would leave a gap.
+type Kept =
+  | whole(Text)  // All of its text so far.
+  | start(Text)  // At least as much as it could show if it were cut short.
+
+fn Kept.text(self) -> edit Text {
+  match edit self {
+    :whole(text) | :start(text) => text
+  }
+}
+
+// Keeps only what a cut could show of a part, which lies between these bytes of its line.
+inline fn Kept.add_start(edit self, part: Part, from: i128, to: i128) {
+  :whole(text) = edit self else return
+  if from < max_cut_bytes { text.add(part.first_bytes(Size(max_cut_bytes - from))) }
+  if to > max_cut_bytes { self = :start(replace(edit text, "")) }
+}
+
+// `used` is how much of the limit the shown lines take, and `begun` counts the bytes of the line
+// that hasn't ended. That line is held whole only up to `max_held` bytes. Once a line is left out,
+// no later one can be shown, so `kept` is no longer used.
 pub type Output {
   limit: Size,
   max_held: Size,
@@ -20,7 +45,7 @@ pub type Output {
   pub readonly left_out: Int = 0,
   used: Size = 0,
   begun: i128 = 0,
-  start: Text = "",
+  kept: Kept = :whole(""),
   ended: ProofOnly<Ended> = proof_only(Ended { sizes: [] }),
 }
   claim @begun >= 0 and @written >= 0 and @put_off >= 0 and @left_out >= 0
@@ -29,6 +54,9 @@ pub type Output {
   // The lines that are shown are the first ones. They fit, and one more wouldn't.
   claim @used == @ended.sizes[..@ended.sizes.size - @left_out].sum() and @used <= @limit
   claim if @left_out > 0 { @used + @ended.sizes[@ended.sizes.size - @left_out] > @limit }
+
+  // Nothing has been dropped from a line that could still be written as soon as it ends.
+  claim if @is_holding() { @kept is :whole(_) }
 
 // Only tests change `max_held`. It's well above the default limit, so few programs are run twice.
 pub fn Output.new(limit: Size, max_held: Size = 1_000_000) -> Output { Output { limit, max_held } }
@@ -69,38 +97,49 @@ pub inline fn Output.admit(edit self, part: Part) -> Text? {
     old @left_out == 0 and old @begun + count == max_cut_bytes
   }
 
-  if not part.ends_line {
-    has_whole_line = @start.size == @begun
-    @begun += part.bytes()
-    if @is_holding() {
-      part.add_to(edit @start)
-    } else if @left_out == 0 and has_whole_line and @start.size < max_cut_bytes {
-      @start.add(part.first_bytes(max_cut_bytes - @start.size))
-    }
+  if part.ends_line { return @end_line(part) }
+  @extend_line(part)
+  none
+}
 
+inline fn Output.extend_line(edit self, part: Part) {
+  earlier = @begun
+  @begun += part.bytes()
+  if @is_holding() {
+    part.add_to(edit @kept.text())
+  } else if @left_out == 0 {
+    @kept.add_start(part, from: earlier, to: @begun)
+  }
+}
+
+inline fn Output.end_line(edit self, last: Part) -> Text? {
+  is_held = @is_holding()
+  size = @size_if_shown(last)
+  @ended = proof_only(Ended { sizes: @ended.sizes + [@begun + last.bytes() + 1] })
+  @begun = 0
+  bytes = size else {
+    @left_out += 1
     return none
   }
 
-  is_held = @is_holding()
-  begun = replace(edit @begun, 0)
-  @ended = proof_only(Ended { sizes: @ended.sizes + [begun + part.bytes() + 1] })
-  if @left_out == 0 {
-    bytes = begun + part.bytes() + 1
-    if bytes <= @limit - @used {
-      @used += Int(bytes)
-      if is_held {
-        @written += 1
-        return replace(edit @start, "")
-      }
-
+  @used += bytes
+  match replace(edit @kept, :whole("")) {
+    :whole(text) if is_held => {
+      @written += 1
+      text
+    }
+    else => {
       @put_off += 1
-      @start.clear()
-      return none
+      none
     }
   }
+}
 
-  @left_out += 1
-  none
+// How much of the limit the line takes if this part ends it, or none if it has to be left out.
+inline fn Output.size_if_shown(self, last: Part) -> Size? {
+  if @left_out > 0 { return none }
+  bytes = @begun + last.bytes() + 1
+  if bytes <= @limit - @used { Size(bytes) } else { none }
 }
 
 // What's shown of the unfinished line if the run ends now, and that line has to be cut short.
@@ -111,17 +150,19 @@ pub fn Output.cut_line(self) -> Text? {
       and @ended.sizes.sum() + @begun + 1 > @limit
       and @ended.sizes.sum() + cut.size + 1 <= @limit
       and 0 < cut.size <= max_cut_bytes
-      and @start.starts_with(cut)
+      and @kept.text().starts_with(cut)
   }
 
   // Any character has at most four bytes.
-  claim if @left_out == 0 and @used + 5 <= @limit <= @used + @begun and not @start.is_empty() {
+  claim if @left_out == 0
+      and @used + 5 <= @limit <= @used + @begun
+      and not @kept.text().is_empty() {
     result is not none
   }
 
   room = @limit - @used - 1
   if @left_out > 0 or @begun <= room { return none }
-  cut = @start.first_bytes(min(room, max_cut_bytes))
+  cut = @kept.text().first_bytes(min(room, max_cut_bytes))
   if cut.is_empty() { none } else { cut }
 }
 

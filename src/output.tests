@@ -30,7 +30,7 @@ test "past 80 bytes, no more of a line is held than could be shown, or than `max
   most = each(9, 99)
   var shown = each(Output.new(most + 1), Output.new(1000, max_held: most))
   for _ in 0..100 { _ = shown.admit(part_of(["ab"], false)) }
-  expect shown.start == "ab".repeat(max(most, 80) / 2)
+  expect shown.kept.text() == "ab".repeat(max(most, 80) / 2)
 }
 
 test "a line that fits but wasn't held is put off, with the later ones that fit" {
