@@ -81,29 +81,42 @@ fn run_and_report(
   for line in listing.rewritten_lines(rewritten, lines) { write("{report.quoted(line)}\n") }
   write("\nOutput:\n")
   run = machine.run(rewritten, budget, part => show_part(part, edit shown, write))
-  cut_line = shown.cut_line()
-  if cut_line is none { end_last_line(edit shown, write) }
-  if shown.put_off > 0 { write_put_off_lines(rewritten, budget, shown, write) }
-  if cut_line is some(text) { write("{report.quoted(text)}\n{report.line_cut_short}\n") }
-  if shown.left_out > 0 { write("{report.lines_left_out(shown.left_out)}\n") }
+  finish_output(rewritten, budget, edit shown, write)
   write("\nTimes that each line ran:\n")
   for row in report.count_rows(rewritten, run, lines) { write("{row}\n") }
   write("\n{report.verdict(run, budget)}\n")
   run.ending
 }
 
+// Each `print` and `write` comes here, and most lines are written as soon as they end.
 inline fn show_part(part: Part, edit shown: Output, write: fn(Str) fails io.Error) {
-  if shown.admit(part) is some(start) { report.write_output_line(start, part, write) }
+  if shown.admit(part) is some(held) { report.write_output_line(held, part, write) }
 }
 
-// However a run ends, the student sees how far its last line got.
+// Writes what's left of the output once the run is over.
+fn finish_output(
+  rewritten: Rewritten,
+  budget: Size,
+  edit shown: Output,
+  write: fn(Str) fails io.Error,
+) {
+  // This has to be first, since that line may then be put off or left out like any other.
+  end_last_line(edit shown, write)
+
+  // The rest is in the order that it was printed: the lines that fit, and then what doesn't.
+  if shown.put_off > 0 { write_put_off_lines(rewritten, budget, shown, write) }
+  if shown.missing() is some(missing) { write("{report.missing_output(missing)}\n") }
+}
+
+// However a run ends, the student sees how far its last line got. A line that's to be cut short
+// stays unfinished, since ending it would leave it out.
 fn end_last_line(edit shown: Output, write: fn(Str) fails io.Error) {
-  claim not shown.is_mid_line()
+  claim shown.is_mid_line() == ((old shown).cut_line() is not none)
 
   // It adds no text, and no line of its own.
   claim before Output.admit(_, part) { (old shown).is_mid_line() and part.values.is_empty() }
 
-  if shown.is_mid_line() {
+  if shown.is_mid_line() and shown.cut_line() is none {
     show_part(Part { values: [], ends_line: true }, edit shown, write)
   }
 }

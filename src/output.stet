@@ -42,7 +42,7 @@ pub type Output {
   max_held: Size,
   written: Int = 0,
   pub readonly put_off: Int = 0,
-  pub readonly left_out: Int = 0,
+  left_out: Int = 0,
   used: Size = 0,
   begun: i128 = 0,
   kept: Kept = :whole(""),
@@ -164,6 +164,19 @@ pub fn Output.cut_line(self) -> Text? {
   if @left_out > 0 or @begun <= room { return none }
   cut = @kept.text().first_bytes(min(room, max_cut_bytes))
   if cut.is_empty() { none } else { cut }
+}
+
+// What the student has to be told isn't shown. Only the first line that doesn't fit can be cut
+// short, so it's never both.
+pub type Missing = rest_of_line(start: Text) | lines(count: Int)
+
+// This is for when the run is over, and its last line has been ended unless it's cut short.
+pub fn Output.missing(self) -> Missing? {
+  // A line that's cut short never hides that others were left out.
+  claim if @left_out > 0 { result == :lines(@left_out) }
+
+  if @cut_line() is some(start) { return :rest_of_line(start) }
+  if @left_out > 0 { :lines(@left_out) } else { none }
 }
 
 // Whether the line so far could still be written as soon as it ends.

@@ -1,5 +1,6 @@
 // The text that a student reads.
 import ./machine { Ending, Run }
+import ./output { Missing }
 import ./parser { Mistake }
 import ./parts { Part }
 import ./rewriter { Rewritten }
@@ -16,10 +17,10 @@ pub fn quoted(text: Str) -> Text {
   if text.is_empty() { "" } else { "  {safe_to_show(text)}" }
 }
 
-// Quotes a line of output, which is `start` and then `last`, a piece at a time.
-pub fn write_output_line<E>(start: Str, last: Part, write: fn(Str) fails E) {
-  var has_begun = not start.is_empty()
-  if has_begun { write(quoted(start)) }
+// Quotes a line of output, which is the text that was `held` and then `last`, a piece at a time.
+pub fn write_output_line<E>(held: Str, last: Part, write: fn(Str) fails E) {
+  var has_begun = not held.is_empty()
+  if has_begun { write(quoted(held)) }
   write_output_part(last, edit has_begun, write)
 }
 
@@ -46,10 +47,14 @@ fn safe_to_show(text: Str) -> Text {
   shown
 }
 
-// These aren't indented, so no line of a student's output can pass for them.
-pub const line_cut_short = "The last line is cut short (see --output)"
-
-pub fn lines_left_out(count: Int) -> Text { "Lines left out: {count.with_commas()} (see --output)" }
+// The end of the output's section. A notice isn't indented, so no line of a student's output can
+// pass for one.
+pub fn missing_output(missing: Missing) -> Text {
+  match missing {
+    :rest_of_line(start) => "{quoted(start)}\nThe last line is cut short (see --output)"
+    :lines(count) => "Lines left out: {count.with_commas()} (see --output)"
+  }
+}
 
 // Lists each line of the source with its count, and a bar that compares it with the busiest line.
 pub fn count_rows(rewritten: Rewritten, run: Run, lines: [Str]) -> List<Text> {
