@@ -19,7 +19,8 @@ fn value_of(text: Str) -> Text {
   var space = Workspace.new(max_list_places: 99)
   space.enter(0, 1)
   _ = space.run([:push(:number(10)), :store(0)])
-  :printed(part) = space.run(compiled(text) + [:print(1)]) else panic("it made a call")
+  :printed(part) =
+    space.run(compiled(text) + [:print(1, ends_line: true)]) else panic("it made a call")
   text_of(part)
 }
 

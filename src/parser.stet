@@ -103,7 +103,8 @@ fn Parser.read_statement(edit self, line: Size, edit input: Scanner) {
   before_word = copy input
   outer_variables = @variables.size
   var code = List<Op>()
-  match input.eat_while(name_chars) {
+  word = input.eat_while(name_chars)
+  match word {
     "if" => {
       @builder.begin_if(line, @read_condition(edit input))
       @open_block(:if_arm, line, edit input)
@@ -131,12 +132,9 @@ fn Parser.read_statement(edit self, line: Size, edit input: Scanner) {
       code.push(:store(@declare(name)))
       @builder.add_statement(line, code)
     }
-    "print" => {
-      expect_symbol(edit input, "(")
-      count = expressions.compile_arguments(edit input, @names, edit code)
-      code.push(:print(count))
-      @builder.add_statement(line, code)
-    }
+    "print" => @builder.add_statement(line, @read_print(edit input, ends_line: true))
+    "write" if @names.is_write(word) and input.skip_to_token() == '(' =>
+      @builder.add_statement(line, @read_print(edit input, ends_line: false))
     "else" => fail input.error_at(start, "`else` goes on the same line as the `}` before it")
     "fn" => fail input.error_at(start, "the function above this one is missing a `}`")
     else => {
@@ -177,14 +175,20 @@ fn Parser.read_for(edit self, line: Size, edit input: Scanner) {
   for variable in ["$source{line}", "$cursor{line}", name] { _ = @declare(variable) }
 }
 
+// Reads the rest of a `print` or a `write`.
+fn Parser.read_print(self, edit input: Scanner, ends_line: Bool) -> List<Op> {
+  expect_symbol(edit input, "(")
+  var code = List<Op>()
+  count = expressions.compile_arguments(edit input, @names, edit code)
+  code.push(:print(count, ends_line))
+  code
+}
+
 fn Parser.read_call_or_assignment(self, edit input: Scanner) -> List<Op> {
   start = token_start(edit input)
   name = read_name(edit input, expected: "a statement")
   var code = List<Op>()
-  if @names.is_write(name) and input.eat_token("(") {
-    count = expressions.compile_arguments(edit input, @names, edit code)
-    code.push(:write(count))
-  } else if input.eat_token("(") {
+  if input.eat_token("(") {
     expressions.compile_call(name, start, edit input, @names, edit code)
     code.push(:discard)
   } else if input.eat_token("[") {

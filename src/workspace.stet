@@ -37,8 +37,7 @@ pub type Op =
   | replace_item
   | builtin(Builtin)
   | call(function: Size)
-  | print(count: Size)
-  | write(count: Size)
+  | print(count: Size, ends_line: Bool)  // A `write` is a `print` that doesn't end its line.
   | test
   | skip_if_begun(ForSlots, count: Size)
   | begin_range(ForSlots)
@@ -148,8 +147,7 @@ pub fn Workspace.run(edit self, code: [Op]) -> Outcome {
         @resume_at = at
         return :call(function)
       }
-      :print(count) => return :printed(@pop_part(count, ends_line: true))
-      :write(count) => return :printed(@pop_part(count, ends_line: false))
+      :print(count, ends_line) => return :printed(@pop_part(count, ends_line))
       :test => return if @pop().as_truth() { :done } else { :condition_false }
       :skip_if_begun(slots, count) => if @stack[@base + slots.cursor()] is :cursor(_) {
         at += count

@@ -11,11 +11,13 @@ test "variables keep their values from line to line" {
   var workspace = Workspace.new(max_list_places: 99)
   workspace.enter(0, 2)
   expect workspace.run([number(7), :store(1)]) == :done
-  expect workspace.run([:load(1), number(2), :apply(:minus), :load(1), :print(2)]).text() == "5 7"
+  expect workspace.run([:load(1), number(2), :apply(:minus), :load(1), :print(2, ends_line: true)])
+      .text()
+    == "5 7"
 }
 
 test "a line goes on after its call, which has variables of its own" {
-  line: List<Op> = [number(3), :call(9), :load(0), :print(2)]
+  line: List<Op> = [number(3), :call(9), :load(0), :print(2, ends_line: true)]
   var workspace = Workspace.new(max_list_places: 99)
   workspace.enter(0, 1)
   expect workspace.run([number(1), :store(0)]) == :done
