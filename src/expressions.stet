@@ -23,6 +23,10 @@ pub fn token_start(edit input: Scanner) -> Size {
   input.offset()
 }
 
+pub fn expect_symbol(edit input: Scanner, symbol: Str) {
+  if not input.eat_token(symbol) { fail input.error("expected `{symbol}`") }
+}
+
 // Reads the name of a variable or a function. The rewriter's names start with `$`, which is in no
 // name that this accepts.
 pub fn read_name(edit input: Scanner, expected: Str = "a name") -> Text {
@@ -37,9 +41,13 @@ pub fn read_name(edit input: Scanner, expected: Str = "a name") -> Text {
   name
 }
 
-// Reads the items of a list whose `(` or `[` has been read, and its `end`. Returns how many there
-// were.
-pub fn read_list<E>(edit input: Scanner, end: Str, read_item: fn(edit Scanner) fails E) -> Size {
+// Reads the parameters, arguments or items after a `(` or `[` that has been read, and then `end`.
+// Returns how many there were.
+pub fn read_comma_separated<E>(
+  edit input: Scanner,
+  end: Str,
+  read_item: fn(edit Scanner) fails E,
+) -> Size {
   claim if succeeds { input.remaining() <= (old input).remaining() }
 
   if input.eat_token(end) { return 0 }
@@ -144,9 +152,10 @@ fn compile_operand(edit input: Scanner, names: Names, edit code: List<Op>) {
   start = token_start(edit input)
   if input.eat("(") {
     compile(edit input, names, edit code)
-    if not input.eat_token(")") { fail input.error("expected `)`") }
+    expect_symbol(edit input, ")")
   } else if input.eat("[") {
-    count = read_list(edit input, "]", (edit rest) => compile(edit rest, names, edit code))
+    count =
+      read_comma_separated(edit input, "]", (edit rest) => compile(edit rest, names, edit code))
     code.push(:make_list(count))
   } else if eat_literal(edit input) is some(value) {
     code.push(:push(value))
@@ -171,7 +180,7 @@ pub fn compile_position(edit input: Scanner, names: Names, edit code: List<Op>) 
   claim if succeeds { input.remaining() <= (old input).remaining() }
 
   compile(edit input, names, edit code)
-  if not input.eat_token("]") { fail input.error("expected `]`") }
+  expect_symbol(edit input, "]")
 }
 
 fn eat_literal(edit input: Scanner) -> values.Value? {
@@ -228,5 +237,5 @@ pub fn compile_call(
 pub fn compile_arguments(edit input: Scanner, names: Names, edit code: List<Op>) -> Size {
   claim if succeeds { input.remaining() <= (old input).remaining() }
 
-  read_list(edit input, ")", (edit rest) => compile(edit rest, names, edit code))
+  read_comma_separated(edit input, ")", (edit rest) => compile(edit rest, names, edit code))
 }

@@ -1,7 +1,9 @@
 // Reads a student's program. Each statement has a line to itself, so that a line has one count.
 import scan { Scanner }
 import ./builder { Builder }
-import ./expressions { Names, Signature, name_chars, read_list, read_name, token_start }
+import ./expressions {
+  Names, Signature, expect_symbol, name_chars, read_comma_separated, read_name, token_start,
+}
 import ./program { Program }
 import ./workspace { ForSlots, Op }
 
@@ -58,7 +60,7 @@ fn Parser.declare_function(edit self, edit input: Scanner) {
   start = token_start(edit input)
   name = read_name(edit input)
   expect_symbol(edit input, "(")
-  parameter_count = read_list(edit input, ")", (edit rest) => _ = read_name(edit rest))
+  parameter_count = read_comma_separated(edit input, ")", (edit rest) => _ = read_name(edit rest))
   if @names.functions.has(name) {
     fail input.error_at(start, "there's already a function `{name}`")
   }
@@ -93,7 +95,7 @@ fn Parser.read_function(edit self, line: Size, edit input: Scanner) {
   expect_symbol(edit input, "(")
   @most_variables = 0
   parameter_count =
-    read_list(edit input, ")", (edit rest) => _ = @declare(@read_new_name(edit rest)))
+    read_comma_separated(edit input, ")", (edit rest) => _ = @declare(@read_new_name(edit rest)))
   @open_block(:function(parameter_count), line, edit input)
   @builder.begin_function(line)
 }
@@ -268,8 +270,4 @@ fn Parser.declare(edit self, name: Str) -> Size {
   @names.slots[name] = slot
   @most_variables = max(@most_variables, @variables.size)
   slot
-}
-
-fn expect_symbol(edit input: Scanner, symbol: Str) {
-  if not input.eat_token(symbol) { fail input.error("expected `{symbol}`") }
 }
