@@ -7,21 +7,17 @@ import ./workspace { Op }
 const loop_heat = 3
 const choice_heat = -1
 
-type Loop { node: Size, break_code: List<Op>, breaks: List<Size> = [] }
+type Loop { node: Size, breaks: List<Size> = [] }
 
 // An `if` with its `else if`s. `test` is the latest condition's node, until there's an `else`.
 type Choice { test: Size?, outer_floor: Size, outer_heat: Int }
 
-// How many variables are in scope as a node's line starts, and as it ends.
-data Scope { before: Size = 0, after: Size = 0 }
-
 // `loose` has the edges that don't have an end yet. Those from `floor` on lead to the next
 // statement, and those below it are from earlier arms of an `if`, and wait for it to close.
 pub type Builder {
-  nodes: List<Node> = [],
-  is_root: List<Bool> = [],
-  scopes: List<Scope> = [],
-  edges: List<Edge> = [],
+  pub readonly nodes: List<Node> = [],
+  pub readonly is_root: List<Bool> = [],
+  pub readonly edges: List<Edge> = [],
   openings: List<Opening?> = [],
   functions: List<Function> = [],
   loose: List<Size> = [],
@@ -35,35 +31,14 @@ pub type Builder {
 pub fn Builder.new() -> Builder { Builder {} }
 
 pub fn Builder.finish(take self, main: Size) -> Program {
-  @forget_closed_variables()
   Builder { nodes, is_root, edges, openings, functions, .. } = take self
 
   // allow(slow-guard): the graph's shape is checked once for each program, in one pass.
   Program { graph: Graph { is_root, edges }, nodes, openings, functions, main }
 }
 
-// A `}` has no code, so it's the next line to run that lets go of a block's variables. There's one
-// such line for falling out of a block, one for `break` and one for `continue`, so the work that
-// this adds is in proportion to the number of variables.
-fn Builder.forget_closed_variables(edit self) {
-  // A program with no lists has nothing to let go of.
-  if not @nodes.any(node => node.code.any(op => op is :make_list(_))) { return }
-  var arriving = List.filled(@nodes.size, Size(0))
-  for edge in @edges {
-    arriving[edge.to] = max(arriving[edge.to], @scopes[edge.from].after)
-  }
-
-  for node, scope in @scopes {
-    if not @is_root[node] and arriving[node] > scope.before {
-      @nodes[node].code.insert(0, :forget(scope.before, arriving[node]))
-    }
-  }
-}
-
-// Says how many variables are in scope around the statement or condition that was added last.
-pub fn Builder.set_scope(edit self, before: Size, after: Size) {
-  @scopes[@scopes.size - 1] = Scope { before, after }
-}
+// Makes a node's code begin with this operation.
+pub fn Builder.prepend(edit self, node: Size, take op: Op) { @nodes[node].code.insert(0, op) }
 
 pub fn Builder.begin_function(edit self, line: Size) {
   @root = @add_node(line, [])
@@ -87,10 +62,8 @@ pub fn Builder.add_return(edit self, line: Size, take code: List<Op>) {
   @edges[@nodes[node].next].to = @root
 }
 
-pub fn Builder.is_in_loop(self) -> Bool { not @loops.is_empty() }
-
-pub fn Builder.add_break(edit self, line: Size) {
-  node = @add_node(line, @loops[@loops.size - 1].break_code)
+pub fn Builder.add_break(edit self, line: Size, take code: List<Op>) {
+  node = @add_node(line, code)
   @loops[@loops.size - 1].breaks.push(@nodes[node].next)
 }
 
@@ -99,19 +72,14 @@ pub fn Builder.add_continue(edit self, line: Size) {
   @edges[@nodes[node].next].to = @loops[@loops.size - 1].node
 }
 
-pub fn Builder.begin_loop(
-  edit self,
-  line: Size,
-  take condition: List<Op>,
-  take break_code: List<Op> = [],
-) {
+pub fn Builder.begin_loop(edit self, line: Size, take condition: List<Op>) {
   node = @add_test(line, condition, loop_heat)
   @nodes[node].is_loop = true
-  @loops.push(Loop { node, break_code })
+  @loops.push(Loop { node })
 }
 
 pub fn Builder.end_loop(edit self, line: Size) {
-  Loop { node, breaks, .. } = @loops.pop() else panic("a loop is open")
+  Loop { node, breaks } = @loops.pop() else panic("a loop is open")
   @join_loose(node)
   @nodes[node].rank = line
   @heat -= loop_heat
@@ -175,7 +143,6 @@ fn Builder.add_node(edit self, line: Size, take code: List<Op>) -> Size {
   next = @add_edge(node)
   @nodes.push(Node { line, rank: line, code, next, otherwise: none })
   @is_root.push(false)
-  @scopes.push(Scope {})
   node
 }
 

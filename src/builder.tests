@@ -26,7 +26,7 @@ test "`break` and `continue` belong to the nearest loop" {
   builder.begin_loop(1, [])
   builder.begin_loop(2, [])
   builder.begin_if(3, [])
-  builder.add_break(4)
+  builder.add_break(4, [])
   builder.end_if(5)
   builder.end_loop(6)
   builder.add_continue(7)

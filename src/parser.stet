@@ -5,6 +5,7 @@ import ./expressions {
   Names, Signature, expect_symbol, name_chars, read_comma_separated, read_name, token_start,
 }
 import ./program { Program }
+import ./slots { Loop, Scope, break_code, for_code, forget_closed_variables }
 import ./workspace { ForSlots, Op }
 
 // Why a program can't be run. Only a missing `main` has no position.
@@ -15,11 +16,14 @@ type BlockKind = function(parameter_count: Size) | loop_body | if_arm | else_arm
 // `outer_variables` is how many variables were in scope when the block opened at `position`.
 type Block { kind: BlockKind, position: scan.Position, outer_variables: Size }
 
+// `variables` has the name in each slot that's in scope, and `scopes` has an item for each node.
 type Parser {
   names: Names = Names {},
-  variables: List<Text> = [],
+  variables: List<Text?> = [],
   most_variables: Size = 0,
   blocks: List<Block> = [],
+  loops: List<Loop> = [],
+  scopes: List<Scope> = [],
   builder: Builder = Builder.new(),
 }
 
@@ -35,6 +39,7 @@ pub fn parse(lines: [Str]) -> Program {
 
   main = parser.names.functions.get("main")
     else fail Mistake { position: none, message: "there's no `fn main()` to start at" }
+  forget_closed_variables(edit parser.builder, parser.scopes)
   parser.builder.finish(main.index)
 }
 
@@ -73,6 +78,7 @@ fn Parser.declare_function(edit self, edit input: Scanner) {
 }
 
 fn Parser.read_line(edit self, line: Size, edit input: Scanner) {
+  before = @variables.size
   if @blocks.is_empty() {
     @read_function(line, edit input)
   } else if input.peek_byte() == '}' {
@@ -84,6 +90,9 @@ fn Parser.read_line(edit self, line: Size, edit input: Scanner) {
   if input.skip_to_token() is not none {
     fail input.error("expected the end of the line, since each statement has a line to itself")
   }
+
+  has_node = @builder.nodes.size > @scopes.size
+  if has_node { @scopes.push(Scope { before, after: @variables.size }) }
 }
 
 fn Parser.read_function(edit self, line: Size, edit input: Scanner) {
@@ -103,7 +112,6 @@ fn Parser.read_function(edit self, line: Size, edit input: Scanner) {
 fn Parser.read_statement(edit self, line: Size, edit input: Scanner) {
   start = input.offset()
   before_word = copy input
-  outer_variables = @variables.size
   var code = List<Op>()
   word = input.eat_while(name_chars)
   match word {
@@ -111,13 +119,10 @@ fn Parser.read_statement(edit self, line: Size, edit input: Scanner) {
       @builder.begin_if(line, @read_condition(edit input))
       @open_block(:if_arm, line, edit input)
     }
-    "while" => {
-      @builder.begin_loop(line, @read_condition(edit input))
-      @open_block(:loop_body, line, edit input)
-    }
-    "for" => return @read_for(line, edit input)
-    "break" if @builder.is_in_loop() => @builder.add_break(line)
-    "continue" if @builder.is_in_loop() => @builder.add_continue(line)
+    "while" => @open_loop(:while_loop, line, @read_condition(edit input), edit input)
+    "for" => @read_for(line, edit input)
+    "break" if @loops.last() is some(innermost) => @builder.add_break(line, break_code(innermost))
+    "continue" if not @loops.is_empty() => @builder.add_continue(line)
     "break" | "continue" => fail input.error_at(start, "this isn't inside a loop")
     "return" => {
       if input.skip_to_token() is not none {
@@ -144,37 +149,26 @@ fn Parser.read_statement(edit self, line: Size, edit input: Scanner) {
       @builder.add_statement(line, @read_call_or_assignment(edit input))
     }
   }
-
-  @builder.set_scope(outer_variables, @variables.size)
 }
 
-// Entering the loop and looking for a next value are one line's code, so that a `for` has the same
-// flow graph as a `while`.
 fn Parser.read_for(edit self, line: Size, edit input: Scanner) {
   name = @read_new_name(edit input)
   if not input.eat_keyword("in", name_chars) { fail input.error("expected `in`") }
   slots = ForSlots { source: @variables.size }
-
-  // On entry, the slots may still hold the variables of a block that has just closed.
-  forget = Op.forget(slots.source, slots.end())
-  var entry: List<Op> = [forget]
-  expressions.compile(edit input, @names, edit entry)
+  var begin = List<Op>()
+  expressions.compile(edit input, @names, edit begin)
   if input.eat_token("..") {
-    expressions.compile(edit input, @names, edit entry)
-    entry.push(:begin_range(slots))
+    expressions.compile(edit input, @names, edit begin)
+    begin.push(:begin_range(slots))
   } else {
-    entry.push(:begin_list(slots))
+    begin.push(:begin_list(slots))
   }
 
-  var code: List<Op> = [:skip_if_begun(slots, entry.size)]
-  code.append(entry)
-  code.push(:next_turn(slots))
-  @builder.begin_loop(line, code, break_code: [forget])
-  @builder.set_scope(slots.end(), slots.end())
-  @open_block(:loop_body, line, edit input)
+  @open_loop(:for_loop(slots), line, for_code(slots, begin), edit input)
 
-  // No student can write the first two names.
-  for variable in ["$source{line}", "$cursor{line}", name] { _ = @declare(variable) }
+  // The slots before the variable's have no names.
+  @variables.grow_to(slots.variable(), none)
+  _ = @declare(name)
 }
 
 // Reads the rest of a `print` or a `write`.
@@ -225,19 +219,29 @@ fn Parser.read_closing(edit self, line: Size, edit input: Scanner) {
   if not input.eat_keyword("else", name_chars) {
     match kind {
       :function(parameter_count) => @builder.end_function(line, parameter_count, @most_variables)
-      :loop_body => @builder.end_loop(line)
+      :loop_body => @close_loop(line)
       :if_arm | :else_arm => @builder.end_if(line)
     }
   } else if kind is not :if_arm {
     fail input.error_at(start, "this `else` has no `if`")
   } else if input.eat_keyword("if", name_chars) {
     @builder.add_else_if(line, @read_condition(edit input))
-    @builder.set_scope(@variables.size, @variables.size)
     @open_block(:if_arm, line, edit input)
   } else {
     @builder.add_else(line)
     @open_block(:else_arm, line, edit input)
   }
+}
+
+fn Parser.open_loop(edit self, kind: Loop, line: Size, take code: List<Op>, edit input: Scanner) {
+  @builder.begin_loop(line, code)
+  @loops.push(kind)
+  @open_block(:loop_body, line, edit input)
+}
+
+fn Parser.close_loop(edit self, line: Size) {
+  @builder.end_loop(line)
+  _ = @loops.pop()
 }
 
 fn Parser.open_block(edit self, kind: BlockKind, line: Size, edit input: Scanner) {
@@ -249,7 +253,10 @@ fn Parser.open_block(edit self, kind: BlockKind, line: Size, edit input: Scanner
 
 fn Parser.close_block(edit self) -> BlockKind {
   block = @blocks.pop() else panic("a block is open")
-  for name in @variables.split_off(block.outer_variables) { _ = @names.slots.swap_remove(name) }
+  for variable in @variables.split_off(block.outer_variables) {
+    if variable is some(name) { _ = @names.slots.swap_remove(name) }
+  }
+
   block.kind
 }
 

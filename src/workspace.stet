@@ -1,5 +1,6 @@
 // Runs the student's own computations, a line at a time. A Workspace holds all that student code
 // can read or change. The fuel and the counters aren't in it, and no operation can name them.
+import hint
 import ./lists { Lists }
 import ./parts { Part, Printed }
 import ./values { Operator, Value }
@@ -25,7 +26,7 @@ pub type Op =
   | push(Value)
   | load(slot: Size)
   | store(slot: Size)
-  | forget(first: Size, end: Size)  // Empties these slots, so that they hold no list.
+  | forget(first: Size, end: Size)  // Empties these slots. slots.stet says when, and why.
   | discard
   | negate
   | invert
@@ -42,7 +43,8 @@ pub type Op =
   | skip_if_begun(ForSlots, count: Size)
   | begin_range(ForSlots)
   | begin_list(ForSlots)
-  | next_turn(ForSlots)  // This is a `for`'s test.
+  | next_turn(ForSlots)  // Ends the line, as a test that holds, unless the loop has no next value.
+  | fail_test
   | set_result
 
 // Why a line's code handed control back.
@@ -154,7 +156,8 @@ pub fn Workspace.run(edit self, code: [Op]) -> Outcome {
       }
       :begin_range(slots) => @begin_range(slots)
       :begin_list(slots) => @begin_list(slots)
-      :next_turn(slots) => return @next_turn(slots)
+      :next_turn(slots) => if @next_turn(slots) { return :done }
+      :fail_test => return :condition_false
       :set_result => @return_value = @pop()
     }
   }
@@ -210,7 +213,8 @@ fn Workspace.begin_list(edit self, slots: ForSlots) {
   @set(slots.cursor(), :cursor(0))
 }
 
-fn Workspace.next_turn(edit self, slots: ForSlots) -> Outcome {
+// Gives the loop's variable its next value, and returns whether there was one.
+fn Workspace.next_turn(edit self, slots: ForSlots) -> Bool {
   :cursor(next) = @stack[@base + slots.cursor()] else panic("the loop has begun")
   found: Value? = match @stack[@base + slots.source] {
     :number(end) => if next < end { :number(next) } else { none }
@@ -218,14 +222,10 @@ fn Workspace.next_turn(edit self, slots: ForSlots) -> Outcome {
     else => panic("a `for` is over a range or a list")
   }
 
-  value = found else {
-    @forget(slots.source, slots.end())
-    return :condition_false
-  }
-
+  value = found else return false
   @set(slots.cursor(), :cursor(next + 1))
   @set(slots.variable(), value)
-  :done
+  true
 }
 
 fn Workspace.pop_part(edit self, count: Size, ends_line: Bool) -> Part {
@@ -244,10 +244,13 @@ inline fn Workspace.set(edit self, slot: Size, take value: Value) {
 }
 
 fn Workspace.forget(edit self, first: Size, end: Size) {
+  hint.no_inline()  // Inside `run`, this loop would slow down all the other operations.
   for slot in first..end { @set(slot, :nothing) }
 }
 
 fn Workspace.drop_from(edit self, first: Size) {
+  // Every list takes a place, so if none are taken, there's no list to look for. That speeds up
+  // each return and `print` of a program that has no lists.
   if @lists.places > 0 {
     for value in @stack[first..] { @lists.release(value) }
   }
