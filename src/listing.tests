@@ -1,11 +1,10 @@
 import ./machine
 import ./model { Sample, Stop }
-import ./parser
 import ./printing { text_and_end_of, text_of }
+import ./sources
 
 fn listed(source: Str) -> Text {
-  lines = source.lines()
-  rewritten_lines(rewriter.rewrite(parser.parse(lines)), lines).join("\n")
+  rewritten_lines(sources.rewritten(source), source.lines()).join("\n")
 }
 
 test "probes go at the tops of blocks, and comments are kept" {
@@ -74,7 +73,7 @@ test "a first indent of more than 8 characters isn't copied to added lines" {
 }
 
 fn listed_sample(sample: Sample) -> List<Text> {
-  listed(sample.lines.join("\n")).lines().map(line => Text(line.trim()))
+  listed(sample.text()).lines().map(line => Text(line.trim()))
 }
 
 fn is_added(line: Str) -> Bool { line.starts_with("$") or line.ends_with("# added") }
@@ -144,7 +143,7 @@ fn compare_listing_with_model(seed: u64, budget: Size) -> Stop? {
   }
 
   var output = "", probes = List<Text>(), spent = 0
-  rewritten = rewriter.rewrite(parser.parse(source.map(line => line[..])))
+  rewritten = sources.rewritten(source.join("\n"))
   stop: Stop? = {
     ran = machine.run(rewritten, budget + 100, printed => {
       line = text_of(printed)

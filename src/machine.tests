@@ -1,18 +1,13 @@
 import ./model { Sample }
-import ./parser
 import ./printing { text_and_end_of }
+import ./sources { parsed }
 
 data Seen { ending: Ending, spent: Size, counts: List<Int>, output: Text = "" }
 
-// Here `;` stands for a line break.
 fn run_source(source: Str, budget: Size, max_list_places: Size = 2_000_000) -> Seen {
-  text = source.replace(";", "\n")
+  rewritten = rewriter.rewrite(Program { ..parsed(source), max_list_places })
   var output = ""
-  ran = run(
-    rewriter.rewrite(Program { ..parser.parse(text.lines()), max_list_places }),
-    budget,
-    part => output.add(text_and_end_of(part)),
-  )
+  ran = run(rewritten, budget, part => output.add(text_and_end_of(part)))
   Seen { ending: ran.ending, spent: ran.spent, counts: ran.counts, output }
 }
 
@@ -197,8 +192,7 @@ fn compare_with_model(
 ) -> Ending {
   sample = Sample.new(seed)
   expected = sample.run(budget, max_places, max_list_places)
-  parsed = parser.parse(sample.lines.map(line => line[..]))
-  rewritten = rewriter.rewrite(Program { ..parsed, max_places, max_list_places })
+  rewritten = rewriter.rewrite(Program { ..parsed(sample.text()), max_places, max_list_places })
   var output = ""
   ran = run(rewritten, budget, part => output.add(text_and_end_of(part)))
   var counts = List.filled(sample.lines.size, 0)

@@ -1,6 +1,7 @@
 // These tests run the real main on a simulated machine.
 import server/scenarios { CommandResult, run_command, start_command }
 import ./model { Sample }
+import ./sources
 
 const collatz: [u8] = embed "../examples/collatz.step"
 const collatz_report: [u8] = embed "../examples/collatz.out"
@@ -129,7 +130,7 @@ test "the report has the model's output, counts and ending" (seed: u64, budget: 
   sample = Sample.new(seed)
   expected = sample.run(budget)
   with_tool(() => {
-    ran = run_command("--fuel {budget}", input: sample.lines.join("\n"))
+    ran = run_command("--fuel {budget}", input: sample.text())
     lines = ran.stdout.lines()
     output_at = lines.find("Output:") else panic("the report has no output section")
     rows_at = lines.size - sample.lines.size - 2
@@ -195,7 +196,7 @@ test "a limit on output keeps the lines that fit, and changes nothing else" (
 
   // The limits are all near the end of some line.
   edge = printed.first_items(line_count % (printed.size + 1)).sum(line => line.size + 1)
-  source = sample.lines.join("\n")
+  source = sample.text()
   with_tool(() => {
     whole = run_command("--fuel {budget} --output 1000000000", input: source)
     (head, some(rest)) =
@@ -216,7 +217,7 @@ fn compare_put_off_lines(seed: u64, budget: Size, max_held: Size) -> Bool {
   expected = sample.run(budget)
   printed = expected.output
   lines = sample.lines.map(line => line[..])
-  rewritten = rewriter.rewrite(parser.parse(lines))
+  rewritten = sources.rewritten(sample.text())
   var was_put_off = false
   for line_count in [0, 1, printed.size / 2, printed.size] {
     edge = printed.first_items(line_count).sum(line => line.size + 1)
@@ -275,7 +276,7 @@ test "at any limit, the output is the start of what was printed, and says what's
   source = "fn main() \{\n{written.map(piece => piece.0).join("\n")}\n{ending}\n}"
   whole = written.map(piece => piece.1).join("")
   lines = source.lines()
-  rewritten = rewriter.rewrite(parser.parse(lines))
+  rewritten = sources.rewritten(source)
   printed = whole.lines().map(line => Text(line))
   max_held = each(0, 85, 1_000_000)
   for limit in 0..=whole.size + 1 {

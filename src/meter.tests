@@ -1,4 +1,4 @@
-import ./parser
+import ./sources
 
 // The meter ignores the lines' code, so each test decides the conditions itself.
 const source = """
@@ -11,10 +11,8 @@ const source = """
   }
   """
 
-fn rewritten_source() -> Rewritten { rewriter.rewrite(parser.parse(source.lines())) }
-
 test "a call and a turn of a loop each cost one step" {
-  rewritten = rewritten_source()
+  rewritten = sources.rewritten(source)
   var meter = Meter.new(rewritten, 2)
   expect meter.call(0) == :moved and meter.spent == 1
   expect meter.advance(condition_failed: false) == :moved and meter.spent == 2
@@ -30,7 +28,7 @@ test "a call and a turn of a loop each cost one step" {
 type Step = call | go_on | fail_condition
 
 test "the counts are right at every point of any run" (steps: List<Step>, budget: u8) {
-  rewritten = rewritten_source()
+  rewritten = sources.rewritten(source)
   var meter = Meter.new(rewritten, budget), direct = List.filled(4, 0)
   for step in steps {
     line = meter.current()?.line

@@ -77,6 +77,8 @@ pub fn Sample.new(seed: u64) -> Sample {
   sample
 }
 
+pub fn Sample.text(self) -> Text { @lines.join("\n") }
+
 fn Sample.write(edit self, text: Str) -> Size {
   @lines.push(text)
   @lines.size - 1

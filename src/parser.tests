@@ -1,8 +1,4 @@
-// In these programs, `;` stands for a line break.
-fn parsed(source: Str) -> Program {
-  text = source.replace(";", "\n")
-  parse(text.lines())
-}
+import ./sources { parsed }
 
 fn complaint(source: Str) -> Text {
   _ = parsed(source) catch mistake {

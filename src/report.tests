@@ -1,8 +1,9 @@
+import ./sources
+
 fn counts_and_verdict(source: Str, budget: Size) -> Text {
-  lines = source.lines()
-  rewritten = rewriter.rewrite(parser.parse(lines))
+  rewritten = sources.rewritten(source)
   run = machine.run(rewritten, budget, _ => {})
-  (count_rows(rewritten, run, lines) + [verdict(run, budget)]).join("\n")
+  (count_rows(rewritten, run, source.lines()) + [verdict(run, budget)]).join("\n")
 }
 
 const endless = """

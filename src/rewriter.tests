@@ -1,9 +1,8 @@
-import ./parser
+import ./sources
 
-// Lists the edges that get probes, by the lines at their ends. Here `;` stands for a line break.
+// Lists the edges that get probes, by the lines at their ends.
 fn probes_in(source: Str) -> List<Text> {
-  text = source.replace(";", "\n")
-  rewritten = rewrite(parser.parse(text.lines()))
+  rewritten = sources.rewritten(source)
   nodes = rewritten.program.nodes
   var found = List<Text>()
   for at, edge in rewritten.program.graph.edges {
@@ -37,7 +36,7 @@ test "of two `if`s in a loop, only one needs an `else` added" {
     == ["0>1 fuel count", "1>2 fuel", "2>3 count", "5>6 count", "5>1 count"]
 }
 
-// Most edges or most arms do have a counter here, as NOTES.md's first question says.
+// Each function and each condition needs a counter, so here most edges or most arms have one.
 test "a function that's nearly all conditions saves few counters" {
   expect probes_in(`fn main() {;}`) == ["0>0 fuel count"]
   expect probes_in(`fn main() {;if true {;};}`) == ["0>1 fuel", "1>0 count", "1>0 count"]
@@ -83,9 +82,9 @@ fn arms(size: Int, is_in_loop: Bool) -> List<Text> {
 test "every small function has the right shape, and the probes that it needs" {
   set_time_limit(120s)
   for body in blocks(each(0..=8), is_in_loop: false) {
-    text = "fn main() \{;{body}}".replace(";", "\n")
+    text = sources.with_line_breaks("fn main() \{;{body}}")
     lines = text.lines()
-    rewritten = rewrite(parser.parse(lines))
+    rewritten = sources.rewritten(text)
     var charged = List<Str>()
     for at, edge in rewritten.program.graph.edges {
       node = rewritten.program.nodes[edge.from]
@@ -101,7 +100,7 @@ test "every small function has the right shape, and the probes that it needs" {
 
     // A `for` is rewritten just as a `while` in its place is.
     for_lines = List.filled_by(lines.size, at => lines[at].replace("while true", "for i{at} in []"))
-    with_for = rewrite(parser.parse(for_lines.map(line => line[..])))
+    with_for = sources.rewritten(for_lines.join(";"))
     expect with_for.program.graph == rewritten.program.graph
     expect with_for.program.openings == rewritten.program.openings
     expect with_for.probes == rewritten.probes
