@@ -1,4 +1,5 @@
 import ./items { Items }
+import ./list_changes { Change, Compared }
 import ./printing { text_of }
 import ./values { Value }
 
@@ -12,38 +13,36 @@ test "a part takes its text's bytes" (numbers: List<Int>, text: Text) {
 }
 
 type Drawn = number(Int) | text(Text) | long_text | truth(Bool) | nothing
-type Change = push(Drawn) | replace(u8, Drawn) | pop
 
-// An item's value, and how a list shows it.
-fn Drawn.shown(self) -> (Item, Text) {
+fn Drawn.item(self) -> Item {
   match self {
-    :number(number) => (:number(number), "{number}")
-    :text(text) => (:text(Frozen.of(text)), "\"{text}\"")
-    :long_text => Drawn.text("é".repeat(piece_bytes)).shown()
-    :truth(truth) => (:truth(truth), "{truth}")
-    :nothing => (:nothing, "nothing")
+    :number(number) => :number(number)
+    :text(text) => :text(Frozen.of(text))
+    :long_text => :text(Frozen.of("é".repeat(piece_bytes)))
+    :truth(truth) => :truth(truth)
+    :nothing => :nothing
   }
 }
 
-test "a list is measured by its text, however it has changed" (changes: List<Change>) {
-  var list = Items.new(), words = List<Text>()
-  list.add_list()
-  for change in changes {
-    match change {
-      :push(item) => {
-        list.push(0, item.shown().0)
-        words.push(item.shown().1)
-      }
-      :replace(at, item) => if not words.is_empty() {
-        list.replace(0, at % words.size, item.shown().0)
-        words[at % words.size] = item.shown().1
-      }
-      :pop => expect (list.pop(0) is none) == (words.pop() is none)
-    }
+fn shown_in_list(item: Item) -> Text {
+  match item {
+    :number(number) => "{number}"
+    :text(text) => "\"{text}\""
+    :truth(truth) => "{truth}"
+    :nothing => "nothing"
+    :list(_) | :cursor(_) => never
+  }
+}
 
-    part = Part { values: [:list(list.share(0)), :single(:number(7))], ends_line: true }
-    expect text_of(part) == "[{words.join(", ")}] 7"
-    expect part.bytes() == text_of(part).size
+test "a list is measured by its text, however it has changed" (changes: List<(Change, Drawn)>) {
+  var lists = Compared.new()
+  for (change, drawn) in changes {
+    lists.apply(change, _ => drawn.item())
+    for id, list in lists.expected {
+      part = Part { values: [:list(lists.items.share(id)), :single(:number(7))], ends_line: true }
+      expect text_of(part) == "[{list.map(item => shown_in_list(item)).join(", ")}] 7"
+      expect part.bytes() == text_of(part).size
+    }
   }
 }
 
