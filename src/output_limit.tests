@@ -122,6 +122,23 @@ fn section_for(printed: [Text], ended_mid_line: Bool, limit: Int) -> Text {
   shown.map(line => if line.is_empty() { "\n" } else { "  {line}\n" }).join("") + notice
 }
 
+// Checks that the report at each limit has the model's output, and is otherwise always the same.
+fn sweep(printed: [Text], ended_mid_line: Bool, limits: [Int], report_at: fn(Size) -> Text) {
+  whole = report_at(1_000_000_000)
+  (head, some(rest)) = whole.cut_text("\nOutput:\n") else panic("there's no output section")
+  (_, some(tail)) = rest.cut_text("\nTimes that") else panic("there are no counts")
+  for limit in limits {
+    section = section_for(printed, ended_mid_line, limit)
+    expect report_at(limit) == "{head}\nOutput:\n{section}\nTimes that{tail}"
+  }
+}
+
+// The limit that this many lines just fit in, and the ones on either side.
+fn limits_near(printed: [Text], line_count: Size) -> List<Int> {
+  edge = printed.first_items(line_count).sum(line => line.size + 1)
+  [edge - 1, edge, edge + 1].filter(limit => limit >= 0)
+}
+
 test "a limit on output keeps the lines that fit, and changes nothing else" (
   seed: u64,
   budget: u8,
@@ -129,21 +146,14 @@ test "a limit on output keeps the lines that fit, and changes nothing else" (
 ) with scenarios {
   sample = Sample.new(seed)
   expected = sample.run(budget)
-  printed = expected.output
-
-  // The limits are all near the end of some line.
-  edge = printed.first_items(line_count % (printed.size + 1)).sum(line => line.size + 1)
-  source = sample.text()
+  limits = limits_near(expected.output, line_count % (expected.output.size + 1))
   with_tool(() => {
-    whole = run_command("--fuel {budget} --output 1000000000", input: source)
-    (head, some(rest)) =
-      whole.stdout.cut_text("\nOutput:\n") else panic("there's no output section")
-    (_, some(tail)) = rest.cut_text("\nTimes that") else panic("there are no counts")
-    for limit in max(edge - 1, 0)..=edge + 1 {
-      section = section_for(printed, expected.ended_mid_line, limit)
-      expect run_command("--fuel {budget} --output {limit}", input: source)
-        == CommandResult { ..whole, stdout: "{head}\nOutput:\n{section}\nTimes that{tail}" }
-    }
+    whole = run_command("--fuel {budget} --output 1000000000", input: sample.text())
+    sweep(expected.output, expected.ended_mid_line, limits, limit => {
+      ran = run_command("--fuel {budget} --output {limit}", input: sample.text())
+      expect ran == CommandResult { ..whole, stdout: ran.stdout }
+      ran.stdout
+    })
   })
 }
 
@@ -153,19 +163,17 @@ fn compare_put_off_lines(seed: u64, budget: Size, max_held: Size) -> Bool {
   sample = Sample.new(seed)
   expected = sample.run(budget)
   printed = expected.output
+  line_counts = [0, 1, printed.size / 2, printed.size]
+  limits = line_counts.flat_map(count => limits_near(printed, count))
   lines = sample.lines.map(line => line[..])
   rewritten = sources.rewritten(sample.text())
   var was_put_off = false
-  for line_count in [0, 1, printed.size / 2, printed.size] {
-    edge = printed.first_items(line_count).sum(line => line.size + 1)
-    for limit in max(edge - 1, 0)..=edge + 1 {
-      var shown = Output.new(limit, max_held)
-      text = report_text(rewritten, lines, budget, edit shown)
-      section = section_for(printed, expected.ended_mid_line, limit)
-      expect text.contains("\nOutput:\n{section}\nTimes that")
-      if shown.put_off > 0 { was_put_off = true }
-    }
-  }
+  sweep(printed, expected.ended_mid_line, limits, limit => {
+    var shown = Output.new(limit, max_held)
+    report = report_text(rewritten, lines, budget, edit shown)
+    if shown.put_off > 0 { was_put_off = true }
+    report
+  })
 
   was_put_off
 }
@@ -216,10 +224,9 @@ test "at any limit, the output is the start of what was printed, and says what's
   rewritten = sources.rewritten(source)
   printed = whole.lines().map(line => Text(line))
   max_held = each(0, 85, 1_000_000)
-  for limit in 0..=whole.size + 1 {
+  ended_mid_line = whole != "" and not whole.ends_with("\n")
+  sweep(printed, ended_mid_line, List.filled_by(whole.size + 2, limit => limit), limit => {
     var shown = Output.new(limit, max_held)
-    text = report_text(rewritten, lines, 1, edit shown)
-    section = section_for(printed, whole != "" and not whole.ends_with("\n"), limit)
-    expect text.contains("\nOutput:\n{section}\nTimes that")
-  }
+    report_text(rewritten, lines, 1, edit shown)
+  })
 }
