@@ -1,15 +1,12 @@
 #!/bin/sh
 # Runs programs of 140 KB or more, each large in a different way, through $PROGRAM.
 set -eu
+. "$(dirname "$0")/helpers.sh"
 
-# Runs the program that an awk script writes, and checks the report's last line.
+# expect_steps STEPS AWK_SCRIPT checks that the program that the script writes finishes.
 expect_steps() {
   awk -v n=100000 "BEGIN { $2 }" > in
-  "$PROGRAM" in > out
-  if [ "$(tail -n 1 out)" != "Finished, using $1 of 1,000,000 steps." ]; then
-    echo "expected $1 steps from $2, but got '$(tail -n 1 out)'"
-    exit 1
-  fi
+  expect_verdict "Finished, using $1 of 1,000,000 steps." 0
 }
 
 # A chain of functions
@@ -44,7 +41,7 @@ expect_steps 1 '
   printf "\"\nprint(s"
   for (i = 1; i < n / 2; i++) printf ", s"
   print ")\n}"'
-grep -q '^Lines left out: 1 (see --output)$' out
+expect_line 'Lines left out: 1 (see --output)'
 
 # One deep indent, and many blocks
 expect_steps 1 '
@@ -52,4 +49,5 @@ expect_steps 1 '
   for (i = 0; i < n / 5; i++) printf " "
   for (i = 0; i < n / 10; i++) print "if true {\n}"
   print "}"'
-[ "$(wc -c < out)" -lt 2000000 ]
+size=$(wc -c < out)
+[ "$size" -lt 2000000 ] || fail "expected a report of less than 2,000,000 bytes, but got $size"
