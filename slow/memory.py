@@ -12,6 +12,7 @@ from concurrent.futures import ThreadPoolExecutor
 
 BOUND = 1_000_000_000
 NO_ROOM = "the unfinished calls need too much memory."
+KEPT = 16000  # How many lists `keep_a_few` keeps.
 
 
 # Prints a program's peak, and returns whether that's within the bound and its report ends as it
@@ -31,24 +32,41 @@ def check(name, source, ending):
     return is_right
 
 
-# Keeps a few short lists from among many, for 13 lengths in turn, and then fills the calls' places.
-def scattered():
-    ps = [f"p{i}" for i in range(16000)]
-    kept, turned = ",".join(ps), ",".join(ps[80:] + ps[:80])
-    fill = "".join(
-        "".join(f"let a{q}_{j}=m(c,n,{j + 1});" for j in range(64)) + f"shape(p{q},c);"
+# Keeps a few lists from among many others that are made between them and then let go. The language
+# has no list of lists, so the kept ones are passed as parameters. Each of 200 nested calls shapes
+# the next 80 of them, and before each one it makes n - 1 others, up to 64.
+#
+# Returns the statements that do this, and the functions that they call. The program has to have a
+# function `shape(xs,how)` that returns `xs`. Both parameters are expressions in that program.
+def keep_a_few(how, n):
+    names = [f"p{i}" for i in range(KEPT)]
+    kept, turned = ",".join(names), ",".join(names[80:] + names[:80])
+    shapes = "".join(
+        "".join(f"let a{q}_{j}=some(how,n,{j + 1});" for j in range(64)) + f"shape(p{q},how);"
         for q in range(80)
     )
-    lets = "".join(f"let {p}=[];" for p in ps)
-    vs = "".join(f"let v{i}=0;" for i in range(98))
+    statements = "".join(f"let {name}=[];" for name in names) + f"among(200,{how},{n},{kept})"
+    functions = f"""fn some(how,n,j) {{;if j<n {{;return shape([],how);}};}}
+fn among(d,how,n,{kept}) {{;{shapes}if d>1 {{;among(d-1,how,n,{turned});}};}}"""
+    return statements, functions
+
+
+# A function that fills most of the calls' places with variables, when it's called with 94,000.
+def values():
+    lets = "".join(f"let v{i}=0;" for i in range(98))
+    return f"fn values(n) {{;{lets}if n>0 {{;values(n-1);}};}}"
+
+
+# Keeps a few short lists from among many, for 13 lengths in turn, and then fills the calls' places.
+def scattered():
+    keep, functions = keep_a_few("cs[at]", "free/each")
     return f"""fn main() {{;phase([2,3,4,5,6,7,8,10,12,14,16,20,24],0,1990000);}}
 fn shape(xs,c) {{;for i in 0..2*c+2 {{;push(xs,0);}};while len(xs)>c {{;pop(xs);}}
 push(xs,0);while len(xs)>(c+1)/2 {{;pop(xs);}};return xs;}}
-fn m(c,n,j) {{;if j<n {{;return shape([],c);}};}}
-fn g(d,c,n,{kept}) {{;{fill}if d>1 {{;g(d-1,c,n,{turned});}};}}
-fn phase(cs,at,free) {{;{lets}let each=16000*((cs[at]+1)/2+1);g(200,cs[at],free/each,{kept})
-if at+1<len(cs) {{;phase(cs,at+1,free-each);}} else {{;vals(94000);bare();}};}}
-fn vals(n) {{;{vs}if n>0 {{;vals(n-1);}};}}
+{functions}
+fn phase(cs,at,free) {{;let each={KEPT}*((cs[at]+1)/2+1);{keep}
+if at+1<len(cs) {{;phase(cs,at+1,free-each);}} else {{;values(94000);bare();}};}}
+{values()}
 fn bare() {{;bare();}}"""
 
 
@@ -58,11 +76,11 @@ def drawn(seed):
     rng = random.Random(seed)
     free, turns = 1_999_000, []
     for length in rng.sample(range(2, 23), 14):
-        # Each list grows and shrinks to these lengths in turn. Most stop just short of a doubling
-        # or a halving, which leaves the most room unused.
+        # Each list grows and shrinks to these lengths in turn. It ends at about a quarter of the
+        # first, and so leaves most of its room in the block unused until the lists are packed.
         lengths = [2 * length + rng.choice([2, 2, 3, 3, 9]), length, length + rng.randint(1, 2)]
         lengths.append(lengths[-1] // 2 + rng.choice([-1, 0, 0, 0, 0, 0, 0, 1]))
-        each = 16000 * (lengths[-1] + 1)
+        each = KEPT * (lengths[-1] + 1)
         turns.append(f"scatter({lengths},{free // each},{len(turns) + 1})")
         free -= each
         if rng.random() < 0.3:
@@ -74,27 +92,19 @@ def drawn(seed):
             free -= kept + 2
     turns.append(f"weave({free},{rng.randint(1, 5)},{free * 4 // 5},{len(turns) + 1})")
 
-    # A few lists are kept from among as many as fit. The language has no list of lists, so they're
-    # passed as parameters, and each call shapes the next 80.
-    ps = [f"p{i}" for i in range(16000)]
-    kept, turned = ",".join(ps), ",".join(ps[80:] + ps[:80])
-    among = "".join(
-        "".join(f"let a{q}_{j}=some(ls,n,{j + 1});" for j in range(64)) + f"shape(p{q},ls);"
-        for q in range(80)
-    )
+    keep, functions = keep_a_few("ls", "n")
     choices = "".join(f"if at=={at} {{;{turn};}};" for at, turn in enumerate(turns))
     return f"""fn main() {{;crowd([0],{rng.choice([0, 1_999_000])});turn(0);}}
 fn turn(at) {{;{choices}values(94000);bare();}}
 fn shape(xs,ls) {{;for l in ls {{;while len(xs)<l {{;push(xs,0);}}
 while len(xs)>l {{;pop(xs);}};}};return xs;}}
-fn some(ls,n,j) {{;if j<n {{;return shape([],ls);}};}}
-fn among(d,ls,n,{kept}) {{;{among}if d>1 {{;among(d-1,ls,n,{turned});}};}}
-fn scatter(ls,n,next) {{;{"".join(f"let {p}=[];" for p in ps)}among(200,ls,n,{kept});turn(next);}}
+{functions}
+fn scatter(ls,n,next) {{;{keep};turn(next);}}
 fn crowd(ls,n) {{;if n>0 {{;let xs=shape([],ls);crowd(ls,n-1);}};}}
 fn weave(places,every,kept,next) {{;let xs=[];let ys=[]
 for i in 0..places {{;if i%(every+1)==0 {{;push(xs,i);}} else {{;push(ys,i);}};}}
 shape(ys,[kept/2]);shape(xs,[kept/2]);turn(next);}}
-fn values(n) {{;{"".join(f"let v{i}=0;" for i in range(98))}if n>0 {{;values(n-1);}};}}
+{values()}
 fn bare() {{;len([1,2,3]);bare();}}"""
 
 
@@ -104,7 +114,7 @@ def largest(filler):
     source = f"""fn main() {{;crowd(1999000);let xs=[];let ys=[]
 for i in 0..999000 {{;push(xs,i);push(ys,i);}};values(94000);bare();}}
 fn crowd(n) {{;let xs=[];if n>0 {{;crowd(n-1);}};}}
-fn values(n) {{;{"".join(f"let v{i}=0;" for i in range(98))}if n>0 {{;values(n-1);}};}}
+{values()}
 fn bare() {{;len([1,2,3,4,5]);bare();}}
 fn f() {{;let x=0;"""
     return source + filler * ((999_990 - len(source)) // len(filler)) + "}"
