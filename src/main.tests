@@ -4,6 +4,8 @@ import server/scenarios { CommandResult, run_command, start_command }
 
 const collatz: [u8] = embed "../examples/collatz.step"
 const collatz_report: [u8] = embed "../examples/collatz.out"
+const countdown: [u8] = embed "../examples/countdown.step"
+const readme: [u8] = embed "../README.md"
 const runaway: [u8] = embed "../examples/runaway.step"
 
 pub fn with_tool(scene: fn()) {
@@ -15,6 +17,16 @@ pub fn report_text(rewritten: Rewritten, lines: [Str], budget: Size, edit shown:
   var text = ""
   _ = run_and_report(rewritten, lines, budget, edit shown, piece => text.add(piece))
   text
+}
+
+test "README.md's first example runs as it's shown" with scenarios {
+  blocks = readme.utf8_lossy().split_text("```\n").map(block => Text(block))
+  [_, source, _, command, _, report, _] = blocks else panic("README.md has three fenced blocks")
+  expect source.bytes == countdown and command == "tmp/main examples/countdown.step\n"
+  with_tool(() => {
+    scenarios.write_file("countdown", source)
+    expect run_command("countdown") == CommandResult { stdout: report }
+  })
 }
 
 test "a program is rewritten, run and counted" with scenarios {
