@@ -153,7 +153,7 @@ A list is shown as it was at that `write`. `write()` and `write("")` add nothing
 A `write` costs no fuel, and is counted as a `print` is. It's a statement, so `let x = write(1)` is reported before anything runs, with `` `write` doesn't give a value ``. It isn't a reserved word: a function of your own called `write` replaces it, and a variable may have the name.
 
 ### Memory
-Unfinished calls hold at most 10,000,000 *places* in all. A call holds one place, plus the most variables that its function can have in scope at once, parameters included. A value that waits while a call runs holds one too: an earlier argument of a call, a `print` or a `write`, an earlier item in `[a, b]`, an earlier operand in `xs[i]`, `xs[i] = v` or `a..b`, or the left side of an operator other than `and` and `or`. A call's own arguments count only as its parameters. A list is one value here, and a `for` is three variables in its block.
+Unfinished calls hold at most 10,000,000 *places* in all. A call holds one place, plus the most variables that its function can have in scope at once, parameters included. A value that waits while a call runs holds one too: an earlier argument of a call, a `print` or a `write`, an earlier item in `[a, b]`, an earlier operand in `xs[i]`, `xs[i] = v` or `a..b`, or the left side of an operator other than `and` and `or`. In `xs[i] = v`, all three are operands. A call's own arguments count only as its parameters. A list is one value here, and a `for` is three variables in its block.
 
 A call that would go above that limit isn't made, isn't counted and costs no step. The run ends at that function's `fn` line, with the error `the unfinished calls need too much memory`. But if there's no step left for that call either, the run is out of fuel.
 
