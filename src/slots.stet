@@ -1,11 +1,12 @@
-// Decides which lines empty which of a call's slots. No other module makes a `:forget`.
+// Says who empties which of a call's slots, and why. No other module makes a `:forget`.
 //
 // Each variable has a slot, which a later block uses again. A `}` has no code, so a value stays in
 // its slot after its block has closed. That matters for just two kinds of value:
 // - A list would keep its places. So the next line to run begins by emptying the slots that are no
 //   longer in scope (`forget_closed_variables`).
-// - A `for`'s cursor would make the next `for` in those slots seem to have begun. So it's emptied
-//   on the way out, by the loop's own line (`for_code`) or by a `break` (`break_code`).
+// - A `for`'s cursor would make the next `for` in those slots seem to have begun. So a loop's three
+//   slots are emptied on the way out: by its `:next_turn`, when that finds no next value, or by a
+//   `break` (`break_code`).
 //
 // Leaving a function needs neither, since that drops all of the call's slots.
 import ./builder { Builder }
@@ -48,17 +49,17 @@ fn slots_kept(node: Node, scope: Scope) -> Size {
 // `while`.
 pub fn for_code(slots: ForSlots, begin: [Op]) -> List<Op> {
   // `slots_kept` spares these slots, but on entry they may still hold a closed block's lists.
-  var code: List<Op> = [:skip_if_begun(slots, 1 + begin.size), :forget(slots.source, slots.end())]
+  var code: List<Op> = [:skip_if_begun(slots, 1 + begin.size), forget_all(slots)]
   code.extend(begin)
-  code.extend([:next_turn(slots), forget_cursor(slots), :fail_test])
+  code.push(:next_turn(slots))
   code
 }
 
 pub fn break_code(innermost: Loop) -> List<Op> {
   match innermost {
     :while_loop => []
-    :for_loop(slots) => [forget_cursor(slots)]
+    :for_loop(slots) => [forget_all(slots)]
   }
 }
 
-fn forget_cursor(slots: ForSlots) -> Op { :forget(slots.cursor(), slots.cursor() + 1) }
+fn forget_all(slots: ForSlots) -> Op { :forget(slots.source, slots.end()) }

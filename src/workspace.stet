@@ -1,6 +1,5 @@
 // Runs the student's own computations, a line at a time. A Workspace holds all that student code
 // can read or change. The fuel and the counters aren't in it, and no operation can name them.
-import hint
 import ./lists { Lists }
 import ./parts { Part, Printed }
 import ./values { Operator, Value }
@@ -43,8 +42,7 @@ pub type Op =
   | skip_if_begun(ForSlots, count: Size)
   | begin_range(ForSlots)
   | begin_list(ForSlots)
-  | next_turn(ForSlots)  // Ends the line, as a test that holds, unless the loop has no next value.
-  | fail_test
+  | next_turn(ForSlots)  // This is a `for`'s test.
   | set_result
 
 // Why a line's code handed control back.
@@ -156,8 +154,7 @@ pub fn Workspace.run(edit self, code: [Op]) -> Outcome {
       }
       :begin_range(slots) => @begin_range(slots)
       :begin_list(slots) => @begin_list(slots)
-      :next_turn(slots) => if @next_turn(slots) { return :done }
-      :fail_test => return :condition_false
+      :next_turn(slots) => return @next_turn(slots)
       :set_result => @return_value = @pop()
     }
   }
@@ -213,8 +210,7 @@ fn Workspace.begin_list(edit self, slots: ForSlots) {
   @set(slots.cursor(), :cursor(0))
 }
 
-// Gives the loop's variable its next value, and returns whether there was one.
-fn Workspace.next_turn(edit self, slots: ForSlots) -> Bool {
+fn Workspace.next_turn(edit self, slots: ForSlots) -> Outcome {
   :cursor(next) = @stack[@base + slots.cursor()] else panic("the loop has begun")
   found: Value? = match @stack[@base + slots.source] {
     :number(end) => if next < end { :number(next) } else { none }
@@ -222,10 +218,14 @@ fn Workspace.next_turn(edit self, slots: ForSlots) -> Bool {
     else => panic("a `for` is over a range or a list")
   }
 
-  value = found else return false
+  value = found else {
+    @forget(slots.source, slots.end())  // slots.stet says why.
+    return :condition_false
+  }
+
   @set(slots.cursor(), :cursor(next + 1))
   @set(slots.variable(), value)
-  true
+  :done
 }
 
 fn Workspace.pop_part(edit self, count: Size, ends_line: Bool) -> Part {
@@ -244,7 +244,6 @@ inline fn Workspace.set(edit self, slot: Size, take value: Value) {
 }
 
 fn Workspace.forget(edit self, first: Size, end: Size) {
-  hint.no_inline()  // Inside `run`, this loop would slow down all the other operations.
   for slot in first..end { @set(slot, :nothing) }
 }
 
